@@ -1,0 +1,27 @@
+fn refusal_of(line: Str) -> Text {
+  _ = parse_command(line) catch refusal { return refusal_line(refusal) }
+  "accepted"
+}
+
+test "settings come in any order" {
+  grid = Grid { width: 4096, height: 1 }
+  expect parse_command("scan bone=0..65535 height=1  width=4096")
+    == :scan(Settings { grid, bone: DensityRange { low: 0, high: 65535 } })
+}
+
+test "a side that's missing or out of range is refused" {
+  width = each("", "width", "width=", "width=0", "width=4097", "width=-1", "width=1e3")
+  expect refusal_of("scan {width} height=1 bone=1..2")
+    == "error bad_setting width must be a number from 1 to 4096\n"
+}
+
+test "a bone range that's backward, partial or too high is refused" {
+  bone = each("5..4", "5", "5..", "..5", "1..65536", "1...2", "1..99999999999999999999999")
+  expect refusal_of("scan width=1 height=1 bone={bone}")
+    == "error bad_setting bone must be LOW..HIGH, with 0 <= LOW <= HIGH <= 65535\n"
+}
+
+test "a setting that's unknown or repeated is refused" {
+  expect refusal_of("scan widht=1").starts_with("error bad_setting the settings are width, height")
+  expect refusal_of("scan width=1 width=2") == "error bad_setting width is given twice\n"
+}
