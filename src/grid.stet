@@ -5,3 +5,5 @@ pub const max_side = 4096
 pub type Side = Int where 1 <= it <= max_side
 
 pub data Grid { width: Side, height: Side }
+
+pub fn Grid.cell_count(self) -> Size { @width * @height }

@@ -1,0 +1,38 @@
+// The measurements of some bone cells. They take the same room however many cells there are, and
+// two sets of them can be joined without the cells, so old slices needn't be kept.
+
+// The cells' lowest and highest coordinate on one axis, and the sum of all their coordinates.
+pub data Extent { low: u32, high: u32, sum: Int }
+
+pub data Piece { volume: Int, x: Extent, y: Extent, z: Extent }
+
+pub type Coordinate = Decimal(2)
+
+fn Extent.of_cell(at: u32) -> Extent { Extent { low: at, high: at, sum: at } }
+
+fn Extent.joined(self, other: Extent) -> Extent {
+  Extent { low: min(@low, other.low), high: max(@high, other.high), sum: @sum + other.sum }
+}
+
+pub fn Piece.of_cell(x: u32, y: u32, z: u32) -> Piece {
+  Piece { volume: 1, x: Extent.of_cell(x), y: Extent.of_cell(y), z: Extent.of_cell(z) }
+}
+
+// The two must have no cell in common.
+pub fn Piece.joined(self, other: Piece) -> Piece {
+  Piece {
+    volume: @volume + other.volume,
+    x: @x.joined(other.x),
+    y: @y.joined(other.y),
+    z: @z.joined(other.z),
+  }
+}
+
+// The mean position of the cells. In a curved piece, it may lie outside the bone.
+pub fn Piece.center(self) -> [Coordinate; 3] {
+  [mean(@x.sum, @volume), mean(@y.sum, @volume), mean(@z.sum, @volume)]
+}
+
+fn mean(sum: Int, count: Int) -> Coordinate {
+  Coordinate.from_ratio(sum, count, :half_up) else panic("a piece has at least one cell")
+}
