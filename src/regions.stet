@@ -1,0 +1,102 @@
+// Follows connected regions of bone from one slice to the next.
+//
+// Only the latest slice is kept. Each of its bone cells has a label, which says what open piece it
+// belongs to. All that's known of the earlier slices is in those pieces' measurements.
+import graph { UnionFind }
+import ./grid { Grid }
+import ./piece { Piece }
+
+// A position in a list of open pieces.
+type Label = u32 where it < grid.max_side * grid.max_side
+
+pub type Regions {
+  grid: Grid,
+  labels: List<Label?>,
+  // The pieces that reach the latest slice, in the order of their first cells there.
+  pub readonly open: List<Piece> = [],
+}
+
+pub fn Regions.new(grid: Grid) -> Regions {
+  Regions { grid, labels: List<Label?>.filled(grid.cell_count(), none) }
+}
+
+// Adds slice number `z`, and returns the pieces that it doesn't continue.
+pub fn Regions.add_slice(edit self, is_bone: [Bool], z: u32) -> List<Piece> {
+  require is_bone.size == @grid.cell_count()
+
+  var groups = group_touching(is_bone, @grid.width, @labels)
+  var next = label_cells(edit @labels, edit groups, is_bone, @grid.width, z)
+  ended = carry_over(@open, edit next, edit groups, @labels)
+  @open = next
+  ended
+}
+
+// Returns the pieces that are still open when there are no more slices.
+pub fn Regions.finish(take self) -> List<Piece> { @open }
+
+// Groups the new slice's bone cells, and the open pieces above them, by what touches what.
+//
+// The cells are numbered first, and the pieces after them. A group goes by its smallest number, so
+// that's its first cell, unless it's just a piece with no bone below it.
+fn group_touching(is_bone: [Bool], width: grid.Side, above: [Label?]) -> UnionFind {
+  var groups = UnionFind.new()
+  for cell in 0..is_bone.size {
+    if not is_bone[cell] { continue }
+    if cell % width > 0 and is_bone[cell - 1] { _ = groups.union(cell, cell - 1) }
+    if cell >= width and is_bone[cell - width] { _ = groups.union(cell, cell - width) }
+    if above[cell] is some(label) { _ = groups.union(cell, is_bone.size + label) }
+  }
+
+  groups
+}
+
+// Makes a piece of each group's cells in the new slice, and labels those cells with it.
+fn label_cells(
+  edit labels: [Label?],
+  edit groups: UnionFind,
+  is_bone: [Bool],
+  width: grid.Side,
+  z: u32,
+) -> List<Piece> {
+  var pieces = List<Piece>()
+  for cell in 0..is_bone.size {
+    if not is_bone[cell] {
+      labels[cell] = none
+      continue
+    }
+
+    part = Piece.of_cell(u32(cell % width), u32(cell / width), z)
+    first = groups.find(cell)
+    if first == cell {
+      labels[cell] = Label(pieces.size)
+      pieces.push(part)
+    } else {
+      label = labels[first] else panic("a group's first cell is bone")
+      labels[cell] = label
+      pieces[label] = pieces[label].joined(part)
+    }
+  }
+
+  pieces
+}
+
+// Joins each of the `earlier` pieces to the one that continues it, and returns those that are left.
+fn carry_over(
+  earlier: [Piece],
+  edit next: [Piece],
+  edit groups: UnionFind,
+  labels: [Label?],
+) -> List<Piece> {
+  var ended = List<Piece>()
+  for at, piece in earlier {
+    first = groups.find(labels.size + at)
+    if first < labels.size {
+      label = labels[first] else panic("a group's first cell is bone")
+      next[label] = next[label].joined(piece)
+    } else {
+      ended.push(piece)
+    }
+  }
+
+  ended
+}
