@@ -1,9 +1,73 @@
-// One scan of one block.
+// One scan of one block: it picks out the bone, tells pieces from specks, and keeps count.
 import ./grid { Grid }
+import ./piece { Piece }
+import ./regions { Regions }
+
+// With this many of the largest slices, the sum of a piece's coordinates still fits in an Int.
+pub const max_slices = 500_000
+
+pub const default_min_volume = 8
 
 pub type Density = u16
 
 // Both ends are part of the range.
 pub data DensityRange { low: Density, high: Density } where low <= high
 
-pub data Settings { grid: Grid, bone: DensityRange }
+pub data Settings {
+  grid: Grid,
+  bone: DensityRange,
+  min_volume: Int = default_min_volume,  // Anything with fewer cells is a speck.
+}
+
+pub data Count { regions: Int = 0, cells: Int = 0 }
+
+// `bone_cells` is counted as the slices arrive, and the others as regions end.
+pub data Totals {
+  slices: Size = 0,
+  bone_cells: Int = 0,
+  pieces: Count = Count {},
+  specks: Count = Count {},
+}
+
+pub type Scan { pub readonly settings: Settings, pub readonly totals: Totals, regions: Regions }
+
+pub data TooManySlices {}
+
+pub fn Scan.new(settings: Settings) -> Scan {
+  Scan { settings, totals: Totals {}, regions: Regions.new(settings.grid) }
+}
+
+// How many regions reach the latest slice. Some may yet turn out to be specks, or join each other.
+pub fn Scan.open_count(self) -> Size { @regions.open.size }
+
+// Adds the next slice down, and returns the pieces that ended just above it.
+pub fn Scan.add_slice(edit self, densities: [Density]) -> List<Piece> fails TooManySlices {
+  require densities.size == @settings.grid.cell_count()
+
+  if @totals.slices >= max_slices { fail TooManySlices {} }
+  bone = @settings.bone
+  is_bone = densities.map(density => bone.low <= density <= bone.high)
+  ended = @regions.add_slice(is_bone, u32(@totals.slices))
+  @totals.slices += 1
+  @totals.bone_cells += is_bone.count(is_so => is_so)
+  discard_specks(ended, @settings.min_volume, edit @totals)
+}
+
+// Returns the pieces that reach the last slice, and the scan's final totals.
+pub fn Scan.finish(take self) -> (List<Piece>, Totals) {
+  var totals = @totals
+  pieces = discard_specks(@regions.finish(), @settings.min_volume, edit totals)
+  (pieces, totals)
+}
+
+// Counts each region as a piece or a speck, and returns the pieces.
+fn discard_specks(take ended: List<Piece>, min_volume: Int, edit totals: Totals) -> List<Piece> {
+  for region in ended {
+    edit count = if region.volume >= min_volume { totals.pieces } else { totals.specks }
+    count.regions += 1
+    count.cells += region.volume
+  }
+
+  ended.retain(region => region.volume >= min_volume)
+  ended
+}
