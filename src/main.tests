@@ -1,5 +1,6 @@
 // These tests run the real main on a simulated network and clock.
-import server/scenarios { checkpoint, send_sigterm, write_bytes }
+import tasks
+import server/scenarios { checkpoint, close, send_sigterm, write_bytes }
 
 fn with_server(scenario: fn()) {
   scenarios.run(main, settings: ["--listen", "127.0.0.1:8090"], scenario)
@@ -17,30 +18,77 @@ fn send_last(connection: Str, bytes: [u8]) -> Text {
   reply.bytes().utf8_lossy()
 }
 
-const small_scan = "scan width=3 height=1 bone=5..9\n"
+const small_scan = "scan width=3 height=1 bone=5..9 min_volume=2\n"
 
-test "one connection carries one scan after another" with scenarios {
+test "a piece is reported by the first slice that doesn't continue it" with scenarios {
   with_server(() => {
-    for _ in 0..2 {
-      expect send("a", small_scan) == "ready\n"
-      expect send("a", "end\r\n") == "done\n"
-    }
+    expect send("a", small_scan) == "ready\n"
+    expect send("a", "slice\n5 1 9\n") == "ok z=0 open=2\n"
+    expect send("a", "slice\n6 7 8\n") == "ok z=1 open=1\n"
+    expect send("a", "slice\n1 1 1\n")
+      == "piece id=1 volume=5 x=0..2 y=0..0 z=0..1 center=1.00,0.00,0.60\nok z=2 open=0\n"
+    expect send("a", "slice\n7 1 7\n") == "ok z=3 open=2\n"
+    expect send("a", "slice\n1 1 7\n") == "ok z=4 open=1\n"
+    expect send("a", "end\n").lines() == [
+      "piece id=2 volume=2 x=2..2 y=0..0 z=3..4 center=2.00,0.00,3.50",
+      "done slices=5 bone_cells=8 pieces=2 piece_cells=7 specks=1 speck_cells=1",
+    ]
+  })
+}
+
+test "the next scan on a connection starts afresh" with scenarios {
+  with_server(() => {
+    whole_scan = "{small_scan}slice\r\n5 5 1\r\nend\r\n"
+    first_reply = send("a", whole_scan)
+    expect first_reply.contains("piece id=1 volume=2 ")
+    expect send("a", whole_scan) == first_reply
+    expect send("a", "{small_scan}end\n")
+      == "ready\ndone slices=0 bone_cells=0 pieces=0 piece_cells=0 specks=0 speck_cells=0\n"
+  })
+}
+
+test "a bad slice ends the scan without reporting what was open" with scenarios {
+  with_server(() => {
+    expect send_last("a", "{small_scan}slice\n5 5 5\nslice\n1 1\nend\n").lines()
+      == ["ready", "ok z=0 open=1", "error bad_slice row 0 must have 3 densities from 0 to 65535"]
+  })
+}
+
+test "a client that leaves partway through a slice leaves nothing behind" with scenarios {
+  with_server(() => {
+    expect send("a", "{small_scan}slice\n5 5 5\nslice\n5 ") == "ready\nok z=0 open=1\n"
+    close("a")
+    expect send("a", "{small_scan}slice\n1 1 1\n") == "ready\nok z=0 open=0\n"
+  })
+}
+
+// `simulate` runs this many times, with the server's tasks in different orders.
+test "clients that scan at once each get their own pieces" with scenarios {
+  with_server(() => {
+    replies = simulate(only: [], () => tasks.map_index(3, client => {
+      name = "client-{client}"
+      _ = send(name, small_scan)
+      for _ in 0..client + 2 { _ = send(name, "slice\n5 1 1\n") }
+      send(name, "end\n")
+    }))
+
+    for client, reply in replies { expect reply.starts_with("piece id=1 volume={client + 2} ") }
   })
 }
 
 test "a command that's unknown or out of turn closes the connection" with scenarios {
   with_server(() => {
-    expect send_last("a", "dig\n{small_scan}") == "error bad_command expected scan or end\n"
-    expect send_last("b", "end\n") == "error bad_command no scan has begun\n"
+    expect send_last("a", "dig\n{small_scan}") == "error bad_command expected scan, slice or end\n"
+    expect send_last("b", each("end\n", "slice\n")) == "error bad_command no scan has begun\n"
     expect send_last("c", small_scan + small_scan)
       == "ready\nerror bad_command the last scan hasn't ended\n"
     expect send_last("d", "x".repeat(300)) == "error too_long a line is too long\n"
   })
 }
 
-test "a shutdown doesn't wait for an idle client" with scenarios {
+test "a shutdown doesn't wait for an idle client, or report its open piece" with scenarios {
   with_server(() => {
-    expect send("a", small_scan) == "ready\n"
+    expect send("a", "{small_scan}slice\n5 5 5\n") == "ready\nok z=0 open=1\n"
     since = checkpoint()
     send_sigterm()
     expect since.exit_codes() == [0]

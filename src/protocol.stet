@@ -1,23 +1,32 @@
 // What clients send, and what they're told. README.md describes it.
 import ./grid { Grid }
-import ./scan { DensityRange, Settings }
+import ./piece { Piece }
+import ./scan { Density, DensityRange, Settings, Totals }
 
 pub const max_command_size = 256
 
-pub type Command = scan(Settings) | end
+pub type Command = scan(Settings) | slice | end
 
 // Why the server gives up on a connection. A case's name is the code that the client sees.
-pub type Problem = bad_command | bad_setting | too_long | busy | idle | shutdown
-pub data Refusal { problem: Problem, detail: Text }
+pub type Problem =
+  | bad_command
+  | bad_setting
+  | bad_slice
+  | too_many_slices
+  | too_long
+  | busy
+  | idle
+  | shutdown
 
-pub fn refusal_line(refusal: Refusal) -> Text { "error {refusal.problem.name} {refusal.detail}\n" }
+pub data Refusal { problem: Problem, detail: Text }
 
 pub fn parse_command(line: [u8]) -> Command fails Refusal {
   words = line.words().list()
   match words {
     ["scan", ..] => :scan(parse_settings(words[1..]))
+    ["slice"] => :slice
     ["end"] => :end
-    else => fail Refusal { problem: :bad_command, detail: "expected scan or end" }
+    else => fail Refusal { problem: :bad_command, detail: "expected scan, slice or end" }
   }
 }
 
@@ -27,6 +36,7 @@ table Setting | rule: Str {
   width       | "a number from 1 to {grid.max_side}"
   height      | "a number from 1 to {grid.max_side}"
   bone        | "LOW..HIGH, with 0 <= LOW <= HIGH <= 65535"
+  min_volume  | "a number of cells, from 1 up"
 }
 
 fn Setting.refusal(self) -> Refusal {
@@ -37,7 +47,13 @@ fn parse_settings(words: [[u8]]) -> Settings fails Refusal {
   given = settings_by_name(words)
   width = read_setting(given, :width, parse_side)
   height = read_setting(given, :height, parse_side)
-  Settings { grid: Grid { width, height }, bone: read_setting(given, :bone, parse_range) }
+  bone = read_setting(given, :bone, parse_range)
+  var settings = Settings { grid: Grid { width, height }, bone }
+  if given.has(:min_volume) {
+    settings.min_volume = read_setting(given, :min_volume, parse_volume)
+  }
+
+  settings
 }
 
 fn settings_by_name(words: [[u8]]) -> Map<Setting, Text> fails Refusal {
@@ -67,7 +83,12 @@ fn read_setting<T>(given: Map<Setting, Text>, setting: Setting, parse: fn(Str) -
 
 fn parse_side(text: Str) -> grid.Side? { grid.Side.of(try text.parse_digits(10)) }
 
-fn parse_density(text: [u8]) -> scan.Density? { u16.of(try text.parse_digits(10)) }
+fn parse_volume(text: Str) -> Int? {
+  volume = try Int.of(try text.parse_digits(10))
+  if volume >= 1 { volume } else { none }
+}
+
+fn parse_density(text: [u8]) -> Density? { u16.of(try text.parse_digits(10)) }
 
 fn parse_range(text: Str) -> DensityRange? {
   (first, last) = text.cut_text("..")
@@ -75,3 +96,34 @@ fn parse_range(text: Str) -> DensityRange? {
   high = try parse_density(try last)
   if low <= high { DensityRange { low, high } } else { none }
 }
+
+// ## Slices
+
+// There's room for the widest densities, lined up in columns.
+pub fn max_row_size(width: grid.Side) -> Int { max_command_size + 8 * width }
+
+// Returns none unless the line has exactly `width` densities.
+pub fn parse_row(line: [u8], width: grid.Side) -> List<Density>? {
+  var row = List<Density>()
+  for word in line.words() { row.push(try parse_density(word)) }
+  if row.size == width { row } else { none }
+}
+
+// ## Replies
+
+pub fn piece_line(id: Int, piece: Piece) -> Text {
+  Piece { volume, x, y, z } = piece
+  box = "x={x.low}..{x.high} y={y.low}..{y.high} z={z.low}..{z.high}"
+  center = piece.center()
+  "piece id={id} volume={volume} {box} center={center[0]},{center[1]},{center[2]}\n"
+}
+
+pub fn slice_line(z: Int, open_count: Int) -> Text { "ok z={z} open={open_count}\n" }
+
+pub fn totals_line(totals: Totals) -> Text {
+  pieces = "pieces={totals.pieces.regions} piece_cells={totals.pieces.cells}"
+  specks = "specks={totals.specks.regions} speck_cells={totals.specks.cells}"
+  "done slices={totals.slices} bone_cells={totals.bone_cells} {pieces} {specks}\n"
+}
+
+pub fn refusal_line(refusal: Refusal) -> Text { "error {refusal.problem.name} {refusal.detail}\n" }

@@ -25,3 +25,14 @@ test "a setting that's unknown or repeated is refused" {
   expect refusal_of("scan widht=1").starts_with("error bad_setting the settings are width, height")
   expect refusal_of("scan width=1 width=2") == "error bad_setting width is given twice\n"
 }
+
+test "a minimum volume is at least 1" {
+  volume = each("0", "-1", "", "9223372036854775808")
+  expect refusal_of("scan width=1 height=1 bone=1..2 min_volume={volume}")
+    == "error bad_setting min_volume must be a number of cells, from 1 up\n"
+}
+
+test "a row has one density for each cell" {
+  expect parse_row(" 0\t65535  007 ", 3) == [0, 65535, 7]
+  expect parse_row(each("", "1 2", "1 2 3 4", "1 2 65536", "1 2 -3", "1 2 3.0", "end"), 3) is none
+}

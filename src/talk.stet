@@ -1,7 +1,10 @@
 // Handles one connection, which carries any number of scans, one after another.
 import net
 import server/listener { Connection }
+import ./grid { Grid }
+import ./piece { Piece }
 import ./protocol { Command, Refusal }
+import ./scan { Density, Scan, Settings, Totals, max_slices }
 
 pub const options: listener.Options = listener.Options {
   shutdown_timeout: 4s,
@@ -17,18 +20,59 @@ pub fn handle_connection(edit connection: Connection) {
 
 fn serve_scans(edit connection: Connection) {
   loop {
-    :scan(_) = read_command(edit connection)
+    :scan(settings) = read_command(edit connection)
       else fail Refusal { problem: :bad_command, detail: "no scan has begun" }
-    run_scan(edit connection)
+    run_scan(edit connection, settings)
   }
 }
 
-fn run_scan(edit connection: Connection) {
+// If the scan is broken off, its open pieces are dropped, since they might have gone on growing.
+fn run_scan(edit connection: Connection, settings: Settings) {
+  var scan = Scan.new(settings)
   connection.send("ready\n")
-  match read_command(edit connection) {
-    :scan(_) => fail Refusal { problem: :bad_command, detail: "the last scan hasn't ended" }
-    :end => connection.send("done\n")
+  loop {
+    match read_command(edit connection) {
+      :scan(_) => fail Refusal { problem: :bad_command, detail: "the last scan hasn't ended" }
+      :slice => answer_slice(edit connection, edit scan)
+      :end => break
+    }
   }
+
+  (pieces, totals) = scan.finish()
+  send_pieces(edit connection, pieces, totals)
+  connection.send(protocol.totals_line(totals))
+}
+
+fn answer_slice(edit connection: Connection, edit scan: Scan) {
+  z = scan.totals.slices
+  densities = read_rows(edit connection, scan.settings.grid)
+  pieces = scan.add_slice(densities) catch _ {
+    fail Refusal { problem: :too_many_slices, detail: "the limit is {max_slices}" }
+  }
+
+  send_pieces(edit connection, pieces, scan.totals)
+  connection.send(protocol.slice_line(z, scan.open_count()))
+}
+
+// `totals` already counts these pieces, so the last of them gets that count as its id.
+fn send_pieces(edit connection: Connection, pieces: [Piece], totals: Totals) {
+  first_id = totals.pieces.regions - pieces.size + 1
+  for at, piece in pieces { connection.send(protocol.piece_line(first_id + at, piece)) }
+}
+
+fn read_rows(edit connection: Connection, grid: Grid) -> List<Density> {
+  var densities = List<Density>()
+  for y in 0..grid.height {
+    line = connection.read_line(protocol.max_row_size(grid.width))
+    row = protocol.parse_row(line, grid.width) else {
+      detail = "row {y} must have {grid.width} densities from 0 to 65535"
+      fail Refusal { problem: :bad_slice, detail }
+    }
+
+    densities.extend(row)
+  }
+
+  densities
 }
 
 fn read_command(edit connection: Connection) -> Command {
