@@ -25,12 +25,12 @@ test "a piece is reported by the first slice that doesn't continue it" with scen
     expect send("a", small_scan) == "ready\n"
     expect send("a", "slice\n5 1 9\n") == "ok z=0 open=2\n"
     expect send("a", "slice\n6 7 8\n") == "ok z=1 open=1\n"
-    expect send("a", "slice\n1 1 1\n")
-      == "piece id=1 volume=5 x=0..2 y=0..0 z=0..1 center=1.00,0.00,0.60\nok z=2 open=0\n"
+    expect send("a", "slice\n1 1 1\n").lines()
+      == ["piece id=1 volume=5 x=0..2 y=0..0 z=0..1 center=1.00,0.00,0.60 depth=0", "ok z=2 open=0"]
     expect send("a", "slice\n7 1 7\n") == "ok z=3 open=2\n"
     expect send("a", "slice\n1 1 7\n") == "ok z=4 open=1\n"
     expect send("a", "end\n").lines() == [
-      "piece id=2 volume=2 x=2..2 y=0..0 z=3..4 center=2.00,0.00,3.50",
+      "piece id=2 volume=2 x=2..2 y=0..0 z=3..4 center=2.00,0.00,3.50 depth=3",
       "done slices=5 bone_cells=8 pieces=2 piece_cells=7 specks=1 speck_cells=1",
     ]
   })

@@ -4,7 +4,8 @@
 // The cells' lowest and highest coordinate on one axis, and the sum of all their coordinates.
 pub data Extent { low: u32, high: u32, sum: Int }
 
-pub data Piece { volume: Int, x: Extent, y: Extent, z: Extent }
+// `depth` is how far the shallowest cell lies below the block's surface.
+pub data Piece { volume: Int, x: Extent, y: Extent, z: Extent, depth: u32 }
 
 pub type Coordinate = Decimal(2)
 
@@ -14,8 +15,8 @@ fn Extent.joined(self, other: Extent) -> Extent {
   Extent { low: min(@low, other.low), high: max(@high, other.high), sum: @sum + other.sum }
 }
 
-pub fn Piece.of_cell(x: u32, y: u32, z: u32) -> Piece {
-  Piece { volume: 1, x: Extent.of_cell(x), y: Extent.of_cell(y), z: Extent.of_cell(z) }
+pub fn Piece.of_cell(x: u32, y: u32, z: u32, depth: u32) -> Piece {
+  Piece { volume: 1, x: Extent.of_cell(x), y: Extent.of_cell(y), z: Extent.of_cell(z), depth }
 }
 
 // The two must have no cell in common.
@@ -25,6 +26,7 @@ pub fn Piece.joined(self, other: Piece) -> Piece {
     x: @x.joined(other.x),
     y: @y.joined(other.y),
     z: @z.joined(other.z),
+    depth: min(@depth, other.depth),
   }
 }
 

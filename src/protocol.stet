@@ -37,6 +37,7 @@ table Setting | rule: Str {
   height      | "a number from 1 to {grid.max_side}"
   bone        | "LOW..HIGH, with 0 <= LOW <= HIGH <= 65535"
   min_volume  | "a number of cells, from 1 up"
+  max_air     | "a density below the bone range"
 }
 
 fn Setting.refusal(self) -> Refusal {
@@ -51,6 +52,10 @@ fn parse_settings(words: [[u8]]) -> Settings fails Refusal {
   var settings = Settings { grid: Grid { width, height }, bone }
   if given.has(:min_volume) {
     settings.min_volume = read_setting(given, :min_volume, parse_volume)
+  }
+
+  if given.has(:max_air) {
+    settings.max_air = read_setting(given, :max_air, text => parse_air(text, bone))
   }
 
   settings
@@ -97,6 +102,11 @@ fn parse_range(text: Str) -> DensityRange? {
   if low <= high { DensityRange { low, high } } else { none }
 }
 
+fn parse_air(text: Str, bone: DensityRange) -> Density? {
+  air = try parse_density(text)
+  if air < bone.low { air } else { none }
+}
+
 // ## Slices
 
 // There's room for the widest densities, lined up in columns.
@@ -112,10 +122,10 @@ pub fn parse_row(line: [u8], width: grid.Side) -> List<Density>? {
 // ## Replies
 
 pub fn piece_line(id: Int, piece: Piece) -> Text {
-  Piece { volume, x, y, z } = piece
+  Piece { volume, x, y, z, depth } = piece
   box = "x={x.low}..{x.high} y={y.low}..{y.high} z={z.low}..{z.high}"
-  center = piece.center()
-  "piece id={id} volume={volume} {box} center={center[0]},{center[1]},{center[2]}\n"
+  center = piece.center()[..].map(mean => mean.text()).join(",")
+  "piece id={id} volume={volume} {box} center={center} depth={depth}\n"
 }
 
 pub fn slice_line(z: Int, open_count: Int) -> Text { "ok z={z} open={open_count}\n" }

@@ -32,6 +32,12 @@ test "a minimum volume is at least 1" {
     == "error bad_setting min_volume must be a number of cells, from 1 up\n"
 }
 
+test "no density is both air and bone" {
+  expect refusal_of("scan width=1 height=1 bone=5..9 max_air=4") == "accepted"
+  expect refusal_of("scan width=1 height=1 bone=5..9 max_air={each(5, 10)}")
+    == "error bad_setting max_air must be a density below the bone range\n"
+}
+
 test "a row has one density for each cell" {
   expect parse_row(" 0\t65535  007 ", 3) == [0, 65535, 7]
   expect parse_row(each("", "1 2", "1 2 3 4", "1 2 65536", "1 2 -3", "1 2 3.0", "end"), 3) is none

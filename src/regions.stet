@@ -9,6 +9,9 @@ import ./piece { Piece }
 // A position in a list of open pieces.
 type Label = u32 where it < grid.max_side * grid.max_side
 
+// `tops` has the z of the block's surface above each bone cell.
+pub data Slice { z: u32, is_bone: [Bool], tops: [u32] }
+
 pub type Regions {
   grid: Grid,
   labels: List<Label?>,
@@ -20,12 +23,12 @@ pub fn Regions.new(grid: Grid) -> Regions {
   Regions { grid, labels: List<Label?>.filled(grid.cell_count(), none) }
 }
 
-// Adds slice number `z`, and returns the pieces that it doesn't continue.
-pub fn Regions.add_slice(edit self, is_bone: [Bool], z: u32) -> List<Piece> {
-  require is_bone.size == @grid.cell_count()
+// Adds the next slice, and returns the pieces that it doesn't continue.
+pub fn Regions.add_slice(edit self, slice: Slice) -> List<Piece> {
+  require slice.is_bone.size == @grid.cell_count()
 
-  var groups = group_touching(is_bone, @grid.width, @labels)
-  var next = label_cells(edit @labels, edit groups, is_bone, @grid.width, z)
+  var groups = group_touching(slice.is_bone, @grid.width, @labels)
+  var next = label_cells(edit @labels, edit groups, slice, @grid.width)
   ended = carry_over(@open, edit next, edit groups, @labels)
   @open = next
   ended
@@ -54,10 +57,10 @@ fn group_touching(is_bone: [Bool], width: grid.Side, above: [Label?]) -> UnionFi
 fn label_cells(
   edit labels: [Label?],
   edit groups: UnionFind,
-  is_bone: [Bool],
+  slice: Slice,
   width: grid.Side,
-  z: u32,
 ) -> List<Piece> {
+  Slice { z, is_bone, tops } = slice
   var pieces = List<Piece>()
   for cell in 0..is_bone.size {
     if not is_bone[cell] {
@@ -65,7 +68,7 @@ fn label_cells(
       continue
     }
 
-    part = Piece.of_cell(u32(cell % width), u32(cell / width), z)
+    part = Piece.of_cell(u32(cell % width), u32(cell / width), z, depth: z - tops[cell])
     first = groups.find(cell)
     if first == cell {
       labels[cell] = Label(pieces.size)

@@ -5,7 +5,11 @@ import ./piece { Extent }
 // Returns the pieces that each slice ends, and then those that the end of the scan does.
 fn follow(grid: Grid, slices: [List<Bool>]) -> List<List<Piece>> {
   var regions = Regions.new(grid), ended = List<List<Piece>>()
-  for z, is_bone in slices { ended.push(regions.add_slice(is_bone, u32(z))) }
+  tops = List.filled(grid.cell_count(), u32(0))
+  for z, is_bone in slices {
+    ended.push(regions.add_slice(Slice { z: u32(z), is_bone, tops }))
+  }
+
   ended.push(regions.finish())
   ended
 }
@@ -68,6 +72,7 @@ fn expect_same_as_flood_fill(grid: Grid, slices: [List<Bool>]) {
       x: extent_of(cells.map(cell => cell.x)),
       y: extent_of(cells.map(cell => cell.y)),
       z: extent_of(cells.map(cell => cell.z)),
+      depth: u32(flood_fill.lowest(cells.map(cell => cell.z))),  // The surface is flat here.
     })
   }
 

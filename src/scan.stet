@@ -1,7 +1,8 @@
 // One scan of one block: it picks out the bone, tells pieces from specks, and keeps count.
 import ./grid { Grid }
 import ./piece { Piece }
-import ./regions { Regions }
+import ./regions { Regions, Slice }
+import ./surface
 
 // With this many of the largest slices, the sum of a piece's coordinates still fits in an Int.
 pub const max_slices = 500_000
@@ -17,7 +18,8 @@ pub data Settings {
   grid: Grid,
   bone: DensityRange,
   min_volume: Int = default_min_volume,  // Anything with fewer cells is a speck.
-}
+  max_air: Density? = none,  // With none, the block's surface is the top of the first slice.
+} where if max_air is some(air) { air < bone.low } else { true }
 
 pub data Count { regions: Int = 0, cells: Int = 0 }
 
@@ -29,12 +31,18 @@ pub data Totals {
   specks: Count = Count {},
 }
 
-pub type Scan { pub readonly settings: Settings, pub readonly totals: Totals, regions: Regions }
+pub type Scan {
+  pub readonly settings: Settings,
+  pub readonly totals: Totals,
+  regions: Regions,
+  tops: List<u32>,
+}
 
 pub data TooManySlices {}
 
 pub fn Scan.new(settings: Settings) -> Scan {
-  Scan { settings, totals: Totals {}, regions: Regions.new(settings.grid) }
+  tops = List.filled(settings.grid.cell_count(), u32(0))
+  Scan { settings, totals: Totals {}, regions: Regions.new(settings.grid), tops }
 }
 
 // How many regions reach the latest slice. Some may yet turn out to be specks, or join each other.
@@ -45,9 +53,12 @@ pub fn Scan.add_slice(edit self, densities: [Density]) -> List<Piece> fails TooM
   require densities.size == @settings.grid.cell_count()
 
   if @totals.slices >= max_slices { fail TooManySlices {} }
+  z = u32(@totals.slices)
+  if @settings.max_air is some(air) { surface.lower_through_air(edit @tops, densities, air, z) }
+
   bone = @settings.bone
   is_bone = densities.map(density => bone.low <= density <= bone.high)
-  ended = @regions.add_slice(is_bone, u32(@totals.slices))
+  ended = @regions.add_slice(Slice { z, is_bone, tops: @tops })
   @totals.slices += 1
   @totals.bone_cells += is_bone.count(is_so => is_so)
   discard_specks(ended, @settings.min_volume, edit @totals)

@@ -41,3 +41,23 @@ test "a slice past the limit is refused, and changes nothing" {
   expect scan.add_slice([5]) fails TooManySlices {}
   expect scan.totals == before
 }
+
+// Returns the depths of the pieces in a block that's one row thick. 0 is air, and 5 is bone.
+fn depths(slices: [List<Density>], max_air: Density?) -> List<u32> {
+  var scan = Scan.new(Settings { ..scan_of_row(slices[0].size, 1).settings, max_air })
+  var pieces = List<Piece>()
+  for densities in slices { pieces.append(scan.add_slice(densities)) }
+  pieces.append(scan.finish().0)
+  pieces.map(piece => piece.depth)
+}
+
+test "under a sloping surface, a piece's highest cell needn't be its shallowest" {
+  slices: List<List<Density>> = [[1, 0, 0], [1, 1, 0], [5, 1, 0], [5, 1, 1], [5, 5, 5]]
+  expect depths(slices, max_air: 0) == [1]
+  expect depths(slices, max_air: none) == [2]
+}
+
+test "exposed bone has no depth, and a cavity isn't the surface" {
+  expect depths([[0], [5]], max_air: 0) == [0]
+  expect depths([[0], [1], [0], [5]], max_air: 0) == [2]
+}
