@@ -5,7 +5,10 @@ import ./scan { Density, DensityRange, Settings, Totals }
 
 pub const max_command_size = 256
 
-pub type Command = scan(Settings) | slice | end
+// How a scan's densities are written: as decimal text, or raw, in one byte or two.
+pub type Format = text | u8 | u16le
+
+pub type Command = scan(Settings, Format) | slice | end
 
 // Why the server gives up on a connection. A case's name is the code that the client sees.
 pub type Problem =
@@ -23,7 +26,7 @@ pub data Refusal { problem: Problem, detail: Text }
 pub fn parse_command(line: [u8]) -> Command fails Refusal {
   words = line.words().list()
   match words {
-    ["scan", ..] => :scan(parse_settings(words[1..]))
+    ["scan", ..] => parse_scan(words[1..])
     ["slice"] => :slice
     ["end"] => :end
     else => fail Refusal { problem: :bad_command, detail: "expected scan, slice or end" }
@@ -38,13 +41,14 @@ table Setting | rule: Str {
   bone        | "LOW..HIGH, with 0 <= LOW <= HIGH <= 65535"
   min_volume  | "a number of cells, from 1 up"
   max_air     | "a density below the bone range"
+  format      | "text, u8 or u16le"
 }
 
 fn Setting.refusal(self) -> Refusal {
   Refusal { problem: :bad_setting, detail: "{@name} must be {@rule}" }
 }
 
-fn parse_settings(words: [[u8]]) -> Settings fails Refusal {
+fn parse_scan(words: [[u8]]) -> Command fails Refusal {
   given = settings_by_name(words)
   width = read_setting(given, :width, parse_side)
   height = read_setting(given, :height, parse_side)
@@ -58,7 +62,14 @@ fn parse_settings(words: [[u8]]) -> Settings fails Refusal {
     settings.max_air = read_setting(given, :max_air, text => parse_air(text, bone))
   }
 
-  settings
+  format = if given.has(:format) { read_setting(given, :format, Format.from_name) } else { :text }
+
+  // A range for two-byte densities would silently find nothing.
+  if format is :u8 and bone.low > 255 {
+    fail Refusal { problem: :bad_setting, detail: "bone must begin below 256 in format u8" }
+  }
+
+  :scan(settings, format)
 }
 
 fn settings_by_name(words: [[u8]]) -> Map<Setting, Text> fails Refusal {
@@ -117,6 +128,14 @@ pub fn parse_row(line: [u8], width: grid.Side) -> List<Density>? {
   var row = List<Density>()
   for word in line.words() { row.push(try parse_density(word)) }
   if row.size == width { row } else { none }
+}
+
+pub fn decode_u8(bytes: [u8]) -> List<Density> { bytes.map(byte => Density(byte)) }
+
+pub fn decode_u16le(bytes: [u8]) -> List<Density> {
+  require bytes.size % 2 == 0
+
+  List.filled_by(bytes.size / 2, at => bytes.load_le16(2 * at))
 }
 
 // ## Replies

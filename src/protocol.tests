@@ -6,7 +6,7 @@ fn refusal_of(line: Str) -> Text {
 test "settings come in any order" {
   grid = Grid { width: 4096, height: 1 }
   expect parse_command("scan bone=0..65535 height=1  width=4096")
-    == :scan(Settings { grid, bone: DensityRange { low: 0, high: 65535 } })
+    == :scan(Settings { grid, bone: DensityRange { low: 0, high: 65535 } }, :text)
 }
 
 test "a side that's missing or out of range is refused" {
@@ -36,6 +36,18 @@ test "no density is both air and bone" {
   expect refusal_of("scan width=1 height=1 bone=5..9 max_air=4") == "accepted"
   expect refusal_of("scan width=1 height=1 bone=5..9 max_air={each(5, 10)}")
     == "error bad_setting max_air must be a density below the bone range\n"
+}
+
+test "a format has to be known, and able to hold bone" {
+  expect refusal_of("scan width=1 height=1 bone=5..9 format=f32")
+    == "error bad_setting format must be text, u8 or u16le\n"
+  expect refusal_of("scan width=1 height=1 bone=255..999 format=u8") == "accepted"
+  expect refusal_of("scan width=1 height=1 bone=256..999 format=u8")
+    == "error bad_setting bone must begin below 256 in format u8\n"
+}
+
+test "a two-byte density has its low byte first" {
+  expect decode_u16le([0x01, 0x02, 0xff, 0xff]) == [0x0201, 65535]
 }
 
 test "a row has one density for each cell" {

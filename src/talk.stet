@@ -3,7 +3,7 @@ import net
 import server/listener { Connection }
 import ./grid { Grid }
 import ./piece { Piece }
-import ./protocol { Command, Refusal }
+import ./protocol { Command, Format, Refusal }
 import ./scan { Density, Scan, Settings, Totals, max_slices }
 
 pub const options: listener.Options = listener.Options {
@@ -20,20 +20,20 @@ pub fn handle_connection(edit connection: Connection) {
 
 fn serve_scans(edit connection: Connection) {
   loop {
-    :scan(settings) = read_command(edit connection)
+    :scan(settings, format) = read_command(edit connection)
       else fail Refusal { problem: :bad_command, detail: "no scan has begun" }
-    run_scan(edit connection, settings)
+    run_scan(edit connection, settings, format)
   }
 }
 
 // If the scan is broken off, its open pieces are dropped, since they might have gone on growing.
-fn run_scan(edit connection: Connection, settings: Settings) {
+fn run_scan(edit connection: Connection, settings: Settings, format: Format) {
   var scan = Scan.new(settings)
   connection.send("ready\n")
   loop {
     match read_command(edit connection) {
-      :scan(_) => fail Refusal { problem: :bad_command, detail: "the last scan hasn't ended" }
-      :slice => answer_slice(edit connection, edit scan)
+      :scan(_, _) => fail Refusal { problem: :bad_command, detail: "the last scan hasn't ended" }
+      :slice => answer_slice(edit connection, edit scan, format)
       :end => break
     }
   }
@@ -43,9 +43,9 @@ fn run_scan(edit connection: Connection, settings: Settings) {
   connection.send(protocol.totals_line(totals))
 }
 
-fn answer_slice(edit connection: Connection, edit scan: Scan) {
+fn answer_slice(edit connection: Connection, edit scan: Scan, format: Format) {
   z = scan.totals.slices
-  densities = read_rows(edit connection, scan.settings.grid)
+  densities = read_slice(edit connection, scan.settings.grid, format)
   pieces = scan.add_slice(densities) catch _ {
     fail Refusal { problem: :too_many_slices, detail: "the limit is {max_slices}" }
   }
@@ -60,19 +60,25 @@ fn send_pieces(edit connection: Connection, pieces: [Piece], totals: Totals) {
   for at, piece in pieces { connection.send(protocol.piece_line(first_id + at, piece)) }
 }
 
-fn read_rows(edit connection: Connection, grid: Grid) -> List<Density> {
+fn read_slice(edit connection: Connection, grid: Grid, format: Format) -> List<Density> {
   var densities = List<Density>()
   for y in 0..grid.height {
-    line = connection.read_line(protocol.max_row_size(grid.width))
-    row = protocol.parse_row(line, grid.width) else {
-      detail = "row {y} must have {grid.width} densities from 0 to 65535"
-      fail Refusal { problem: :bad_slice, detail }
-    }
-
-    densities.extend(row)
+    densities.append(match format {
+      :text => read_text_row(edit connection, grid, y)
+      :u8 => protocol.decode_u8(connection.read_exact(grid.width))
+      :u16le => protocol.decode_u16le(connection.read_exact(2 * grid.width))
+    })
   }
 
   densities
+}
+
+fn read_text_row(edit connection: Connection, grid: Grid, y: Int) -> List<Density> {
+  line = connection.read_line(protocol.max_row_size(grid.width))
+  protocol.parse_row(line, grid.width) else {
+    detail = "row {y} must have {grid.width} densities from 0 to 65535"
+    fail Refusal { problem: :bad_slice, detail }
+  }
 }
 
 fn read_command(edit connection: Connection) -> Command {
