@@ -2,8 +2,10 @@
 //
 // Follows bone through a stream of scan slices, and describes each piece as soon as it ends.
 import cli
+import cores
 import net
 import tasks
+import server/config
 import server/listener
 import ./talk
 
@@ -14,13 +16,15 @@ data Options is cli.Cli {
 // The exit code is 2 for a bad option, and 1 for any other failure.
 fn main() {
   Options { listen: address } = cli.read<Options>("bones")
-  has_listened = listener.serve(
-    address.host,
-    address.port,
-    talk.options,
-    port => Console.line("listening on {address.line_with_port(port)}"),
-    connection => talk.handle_connection(edit connection),
-    talk.send_goodbye,
-  )
-  if not has_listened { tasks.quit(1) }
+  cores.each(config.core_count(address.port, at_most: 16), _ => {
+    has_listened = listener.serve(
+      address.host,
+      address.port,
+      talk.options,
+      port => Console.line("listening on {address.line_with_port(port)}"),
+      connection => talk.handle_connection(edit connection),
+      talk.send_goodbye,
+    )
+    if not has_listened { tasks.quit(1) }
+  })
 }

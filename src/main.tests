@@ -1,7 +1,7 @@
 // These tests run the real main on a simulated network and clock.
 import random
 import tasks
-import server/scenarios { checkpoint, close, send_sigterm, write_bytes }
+import server/scenarios { checkpoint, close, send_sigterm, wait, write_bytes }
 import ./flood_fill { Cell, highest, lowest }
 import ./protocol { Format }
 
@@ -95,6 +95,16 @@ test "a command that's unknown or out of turn closes the connection" with scenar
     expect send_last("c", small_scan + small_scan)
       == "ready\nerror bad_command the last scan hasn't ended\n"
     expect send_last("d", "x".repeat(300)) == "error too_long a line is too long\n"
+  })
+}
+
+test "a scan may pause for ten minutes, and is then dropped with its open piece" with scenarios {
+  with_server(() => {
+    _ = send("a", small_scan)
+    wait(9m)
+    expect send("a", "slice\n5 5 5\n") == "ok z=0 open=1\n"
+    wait(11m)
+    expect send_last("a", "") == "error idle nothing arrived for too long\n"
   })
 }
 

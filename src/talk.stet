@@ -4,11 +4,19 @@ import server/listener { Connection }
 import ./grid { Grid }
 import ./piece { Piece }
 import ./protocol { Command, Format, Refusal }
+import ./room
 import ./scan { Density, Scan, Settings, Totals, max_slices }
 
 pub const options: listener.Options = listener.Options {
   shutdown_timeout: 4s,
+  idle_timeout: 10m,  // Slices may come straight from a scanner, at its pace.
+  request_read_timeout: 10m,
   files_per_connection: 0,
+  memory_per_connection: 256 << 10,  // This is for its buffers. room.stet accounts for its scan.
+}
+
+fn busy() -> Refusal {
+  Refusal { problem: :busy, detail: "the server has no room, so try later" }
 }
 
 pub fn handle_connection(edit connection: Connection) {
@@ -22,7 +30,9 @@ fn serve_scans(edit connection: Connection) {
   loop {
     :scan(settings, format) = read_command(edit connection)
       else fail Refusal { problem: :bad_command, detail: "no scan has begun" }
-    run_scan(edit connection, settings, format)
+    connection.flush()  // The last scan's results shouldn't wait for this one's room.
+    has_run = room.run_when_free(settings.grid, () => run_scan(edit connection, settings, format))
+    if not has_run { fail busy() }
   }
 }
 
@@ -89,7 +99,7 @@ fn read_command(edit connection: Connection) -> Command {
 // The listener calls this whenever a connection ends, unless handle_connection returned normally.
 pub fn send_goodbye(socket: net.Conn, reason: listener.EndReason) {
   refusal = match reason {
-    :full => Refusal { problem: :busy, detail: "the server has no room, so try later" }
+    :full => busy()
     :idle => Refusal { problem: :idle, detail: "nothing arrived for too long" }
     :draining => Refusal { problem: :shutdown, detail: "the server is stopping" }
     :too_long => Refusal { problem: :too_long, detail: "a line is too long" }

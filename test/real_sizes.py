@@ -1,0 +1,129 @@
+#!/usr/bin/env python3
+"""Tries the built server on what a simulation can't show: real sockets, sizes and memory."""
+import contextlib
+import os
+import socket
+import subprocess
+import threading
+from concurrent.futures import ThreadPoolExecutor
+
+PORT = int(os.environ["PORT"])
+
+
+@contextlib.contextmanager
+def server(memory):
+    process = subprocess.Popen(
+        [os.environ["PROGRAM"], "--listen", f"127.0.0.1:{PORT}"],
+        env={**os.environ, "STET_MEMORY": memory},
+        stdout=subprocess.PIPE,
+    )
+    try:
+        assert process.stdout.readline().startswith(b"listening on ")
+        yield
+    finally:
+        process.terminate()
+        status = process.wait(20)
+    assert status == 0, status
+
+
+def connect(source="127.0.0.1"):
+    return socket.create_connection(("127.0.0.1", PORT), 120, (source, 0))
+
+
+def scan(settings, slices):
+    """Streams a whole scan while it reads the replies, and returns their lines."""
+    with connect() as connection:
+
+        def write():
+            connection.sendall(f"scan {settings}\n".encode())
+            for densities in slices:
+                connection.sendall(b"slice\n" + densities)
+            connection.sendall(b"end\n")
+            connection.shutdown(socket.SHUT_WR)
+
+        threading.Thread(target=write, daemon=True).start()
+        return connection.makefile().read().splitlines()
+
+
+def checkerboards(side):
+    """Two slices whose bone cells touch nothing, which is the most that a scan can hold."""
+    even, odd = b"\1\0" * (side // 2), b"\0\1" * (side // 2)
+    return [(even + odd) * (side // 2), (odd + even) * (side // 2)]
+
+
+def largest_slices_in_each_format():
+    for name, row in [("u8", b"\xff" * 4096), ("u16le", b"\xff" * 8192), ("text", b"65535 " * 4096 + b"\n")]:
+        lines = scan(f"width=4096 height=4096 bone=255..65535 format={name}", [row * 4096])
+        assert lines[2] == (
+            "piece id=1 volume=16777216 x=0..4095 y=0..4095 z=0..0 center=2047.50,2047.50,0.00 depth=0"
+        ), lines
+
+
+def most_regions():
+    lines = scan("width=4096 height=4096 bone=1..1 format=u8", checkerboards(4096))
+    assert lines[1:] == [
+        "ok z=0 open=8388608",
+        "ok z=1 open=8388608",
+        "done slices=2 bone_cells=16777216 pieces=0 piece_cells=0 specks=16777216 speck_cells=16777216",
+    ], lines
+
+
+def most_slices():
+    lines = scan("width=1 height=1 bone=1..1 format=u8", [b"\1"] * 500_000)
+    assert lines[-2] == (
+        "piece id=1 volume=500000 x=0..0 y=0..0 z=0..499999 center=0.00,0.00,249999.50 depth=0"
+    ), lines[-2:]
+    lines = scan("width=1 height=1 bone=1..1 format=u8", [b"\1"] * 500_001)
+    assert lines[-2:] == ["ok z=499999 open=1", "error too_many_slices the limit is 500000"], lines[-2:]
+
+
+def scan_larger_than_memory():
+    lines = scan("width=256 height=256 bone=1..1 format=u8", checkerboards(256) * 600)
+    assert lines[-1].endswith(" specks=39321600 speck_cells=39321600"), lines[-1]
+
+
+def worst_slices_fit_in_their_room():
+    # The number of pieces is just over a power of two, so their lists have the most spare room.
+    lines = scan("width=1026 height=1026 bone=1..1 min_volume=1 format=u8", checkerboards(1026))
+    assert lines[-3].startswith("piece id=1052675 "), lines[-3:]
+    assert lines[-1].endswith(" pieces=1052676 piece_cells=1052676 specks=0 speck_cells=0"), lines[-1]
+
+
+def many_clients_at_once():
+    def rod_volume(length):
+        lines = scan("width=8 height=8 bone=1..1 format=u8", [b"\1" * 64] * length)
+        return lines[-2].split()[2]
+
+    with ThreadPoolExecutor(100) as pool:
+        volumes = list(pool.map(rod_volume, range(1, 101)))
+    assert volumes == [f"volume={64 * length}" for length in range(1, 101)], volumes
+
+
+def one_address_cannot_take_all_the_room():
+    def begin(connection):
+        connection.sendall(b"scan width=700 height=700 bone=1..1\n")
+        return connection.makefile().readline()
+
+    with connect() as first, connect() as second, connect("127.0.0.2") as neighbor:
+        assert begin(first) == "ready\n"
+        assert begin(second) == "error busy the server has no room, so try later\n"
+        assert begin(neighbor) == "ready\n"
+        first.close()
+        with connect() as third:
+            assert begin(third) == "ready\n"
+
+
+with server(memory="4G"):
+    largest_slices_in_each_format()
+    most_regions()
+    most_slices()
+    many_clients_at_once()
+
+with server(memory="48M"):
+    scan_larger_than_memory()
+
+with server(memory="230M"):  # That scan sets aside 225M.
+    worst_slices_fit_in_their_room()
+
+with server(memory="460M"):  # An address may have a quarter, and each of these scans takes 105M.
+    one_address_cannot_take_all_the_room()
