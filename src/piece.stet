@@ -9,6 +9,8 @@ pub data Piece { volume: Int, x: Extent, y: Extent, z: Extent, depth: u32 }
 
 pub type Coordinate = Decimal(2)
 
+pub spec fn total_volume(pieces: [Piece]) -> Int { pieces.sum(piece => piece.volume) }
+
 fn Extent.of_cell(at: u32) -> Extent { Extent { low: at, high: at, sum: at } }
 
 fn Extent.joined(self, other: Extent) -> Extent {

@@ -4,7 +4,7 @@
 // belongs to. All that's known of the earlier slices is in those pieces' measurements.
 import graph { UnionFind }
 import ./grid { Grid }
-import ./piece { Piece }
+import ./piece { Piece, total_volume }
 
 // A position in a list of open pieces.
 type Label = u32 where it < grid.max_side * grid.max_side
@@ -26,6 +26,10 @@ pub fn Regions.new(grid: Grid) -> Regions {
 // Adds the next slice, and returns the pieces that it doesn't continue.
 pub fn Regions.add_slice(edit self, slice: Slice) -> List<Piece> {
   require slice.is_bone.size == @grid.cell_count()
+
+  // Each bone cell is added to one piece, and no piece is lost or counted twice.
+  claim total_volume(@open) + total_volume(result)
+    == total_volume(old @open) + slice.is_bone.count_of(true)
 
   var groups = group_touching(slice.is_bone, @grid.width, @labels)
   var next = label_cells(edit @labels, edit groups, slice, @grid.width)
@@ -60,9 +64,13 @@ fn label_cells(
   slice: Slice,
   width: grid.Side,
 ) -> List<Piece> {
+  claim total_volume(result) == slice.is_bone.count_of(true)
+
   Slice { z, is_bone, tops } = slice
   var pieces = List<Piece>()
   for cell in 0..is_bone.size {
+    invariant total_volume(pieces) == is_bone[..cell].count_of(true)
+
     if not is_bone[cell] {
       labels[cell] = none
       continue
@@ -90,8 +98,13 @@ fn carry_over(
   edit groups: UnionFind,
   labels: [Label?],
 ) -> List<Piece> {
+  claim total_volume(next) + total_volume(result) == total_volume(old next) + total_volume(earlier)
+
   var ended = List<Piece>()
   for at, piece in earlier {
+    invariant total_volume(next) + total_volume(ended)
+      == total_volume(old next) + total_volume(earlier[..at])
+
     first = groups.find(labels.size + at)
     if first < labels.size {
       label = labels[first] else panic("a group's first cell is bone")

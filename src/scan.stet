@@ -1,6 +1,6 @@
 // One scan of one block: it picks out the bone, tells pieces from specks, and keeps count.
 import ./grid { Grid }
-import ./piece { Piece }
+import ./piece { Piece, total_volume }
 import ./regions { Regions, Slice }
 import ./surface
 
@@ -37,8 +37,17 @@ pub type Scan {
   regions: Regions,
   tops: List<u32>,
 }
+  // Every bone cell so far is in a reported piece, among the specks, or in an open region.
+  claim @totals.bone_cells
+    == @totals.pieces.cells + @totals.specks.cells + total_volume(@regions.open)
 
 pub data TooManySlices {}
+
+// The totals for pieces went up by just what was reported.
+pub spec fn counts_report(before: Totals, reported: [Piece], after: Totals) -> Bool {
+  after.pieces.regions == before.pieces.regions + reported.size
+    and after.pieces.cells == before.pieces.cells + total_volume(reported)
+}
 
 pub fn Scan.new(settings: Settings) -> Scan {
   tops = List.filled(settings.grid.cell_count(), u32(0))
@@ -51,6 +60,17 @@ pub fn Scan.open_count(self) -> Size { @regions.open.size }
 // Adds the next slice down, and returns the pieces that ended just above it.
 pub fn Scan.add_slice(edit self, densities: [Density]) -> List<Piece> fails TooManySlices {
   require densities.size == @settings.grid.cell_count()
+  claim fails == (old @totals.slices >= max_slices)
+  claim if succeeds {
+    @totals.bone_cells
+      == old @totals.bone_cells
+        + densities.count(density => @settings.bone.low <= density <= @settings.bone.high)
+  }
+
+  claim if succeeds { counts_report(old @totals, result, @totals) }
+  claim if succeeds {
+    every piece in result { piece.volume >= @settings.min_volume }
+  }
 
   if @totals.slices >= max_slices { fail TooManySlices {} }
   z = u32(@totals.slices)
@@ -66,6 +86,12 @@ pub fn Scan.add_slice(edit self, densities: [Density]) -> List<Piece> fails TooM
 
 // Returns the pieces that reach the last slice, and the scan's final totals.
 pub fn Scan.finish(take self) -> (List<Piece>, Totals) {
+  // Every bone cell is counted exactly once, in a piece or among the specks.
+  claim result.1.pieces.cells + result.1.specks.cells == result.1.bone_cells
+  claim result.1.bone_cells == (old self).totals.bone_cells
+  claim counts_report((old self).totals, result.0, result.1)
+  claim every piece in result.0 { piece.volume >= (old self).settings.min_volume }
+
   var totals = @totals
   pieces = discard_specks(@regions.finish(), @settings.min_volume, edit totals)
   (pieces, totals)
@@ -73,6 +99,14 @@ pub fn Scan.finish(take self) -> (List<Piece>, Totals) {
 
 // Counts each region as a piece or a speck, and returns the pieces.
 fn discard_specks(take ended: List<Piece>, min_volume: Int, edit totals: Totals) -> List<Piece> {
+  claim result == (old ended).filter(region => region.volume >= min_volume)
+  claim counts_report(old totals, result, totals)
+  claim totals.specks.regions
+    == old totals.specks.regions + (old ended).count(region => region.volume < min_volume)
+  claim totals.pieces.cells + totals.specks.cells
+    == old totals.pieces.cells + old totals.specks.cells + total_volume(old ended)
+  claim totals.bone_cells == old totals.bone_cells and totals.slices == old totals.slices
+
   for region in ended {
     edit count = if region.volume >= min_volume { totals.pieces } else { totals.specks }
     count.regions += 1
