@@ -7,16 +7,24 @@ import ./grid { Grid }
 import ./piece { Piece, total_volume }
 
 // A position in a list of open pieces.
-type Label = u32 where it < grid.max_side * grid.max_side
+pub type Label = u32 where it < grid.max_side * grid.max_side
 
 // `tops` has the z of the block's surface above each bone cell.
 pub data Slice { z: u32, is_bone: [Bool], tops: [u32] }
 
 pub type Regions {
   grid: Grid,
-  labels: List<Label?>,
+  pub readonly labels: List<Label?>,
   // The pieces that reach the latest slice, in the order of their first cells there.
   pub readonly open: List<Piece> = [],
+}
+  claim @labels.size == @grid.cell_count()
+
+// Some bone in the new slice lies right below a cell with this label.
+pub spec fn is_continued(label: Int, above: [Label?], is_bone: [Bool]) -> Bool {
+  any cell in 0..min(above.size, is_bone.size) {
+    is_bone[cell] and above[cell] is some(found) and found == label
+  }
 }
 
 pub fn Regions.new(grid: Grid) -> Regions {
@@ -30,6 +38,16 @@ pub fn Regions.add_slice(edit self, slice: Slice) -> List<Piece> {
   // Each bone cell is added to one piece, and no piece is lost or counted twice.
   claim total_volume(@open) + total_volume(result)
     == total_volume(old @open) + slice.is_bone.count_of(true)
+
+  // A piece is returned exactly when nothing continues it: never sooner, and never later.
+  claim result
+    == range_list(0, old @open.size)
+      .filter(label => not is_continued(label, old @labels, slice.is_bone))
+      .map(label => (old @open)[label])
+
+  // The labels, which the next slice is judged by, are on just this slice's bone.
+  claim @labels.size == slice.is_bone.size
+  claim every cell, label in @labels { (label is not none) == slice.is_bone[cell] }
 
   var groups = group_touching(slice.is_bone, @grid.width, @labels)
   var next = label_cells(edit @labels, edit groups, slice, @grid.width)
@@ -46,8 +64,30 @@ pub fn Regions.finish(take self) -> List<Piece> { @open }
 // The cells are numbered first, and the pieces after them. A group goes by its smallest number, so
 // that's its first cell, unless it's just a piece with no bone below it.
 fn group_touching(is_bone: [Bool], width: grid.Side, above: [Label?]) -> UnionFind {
+  proved require above.size == is_bone.size
+  claim every label in 0..1 << 48 {
+    (result.smallest_in_set(is_bone.size + label) < is_bone.size)
+      == is_continued(label, above, is_bone)
+  }
+
   var groups = UnionFind.new()
   for cell in 0..is_bone.size {
+    invariant every k: Int { groups.smallest_in_set(k) <= k }
+    invariant every k: Int {
+      groups.smallest_in_set(k) == k or groups.smallest_in_set(k) < is_bone.size
+    }
+
+    invariant every label in 0..1 << 48 {
+      groups.smallest_in_set(is_bone.size + label) == is_bone.size + label
+        or is_continued(label, above, is_bone)
+    }
+
+    invariant every done in 0..cell {
+      if is_bone[done] and above[done] is some(label) {
+        groups.smallest_in_set(done) == groups.smallest_in_set(is_bone.size + label)
+      }
+    }
+
     if not is_bone[cell] { continue }
     if cell % width > 0 and is_bone[cell - 1] { _ = groups.union(cell, cell - 1) }
     if cell >= width and is_bone[cell - width] { _ = groups.union(cell, cell - width) }
@@ -64,12 +104,17 @@ fn label_cells(
   slice: Slice,
   width: grid.Side,
 ) -> List<Piece> {
+  proved require labels.size == slice.is_bone.size
   claim total_volume(result) == slice.is_bone.count_of(true)
+  claim every k: Int { groups.smallest_in_set(k) == (old groups).smallest_in_set(k) }
+  claim every cell, label in labels { (label is not none) == slice.is_bone[cell] }
 
   Slice { z, is_bone, tops } = slice
   var pieces = List<Piece>()
   for cell in 0..is_bone.size {
     invariant total_volume(pieces) == is_bone[..cell].count_of(true)
+    invariant every k: Int { groups.smallest_in_set(k) == (old groups).smallest_in_set(k) }
+    invariant every done in 0..cell { (labels[done] is not none) == is_bone[done] }
 
     if not is_bone[cell] {
       labels[cell] = none
@@ -99,11 +144,20 @@ fn carry_over(
   labels: [Label?],
 ) -> List<Piece> {
   claim total_volume(next) + total_volume(result) == total_volume(old next) + total_volume(earlier)
+  claim result
+    == range_list(0, earlier.size)
+      .filter(label => (old groups).smallest_in_set(labels.size + label) >= labels.size)
+      .map(label => earlier[label])
 
   var ended = List<Piece>()
   for at, piece in earlier {
     invariant total_volume(next) + total_volume(ended)
       == total_volume(old next) + total_volume(earlier[..at])
+    invariant every k: Int { groups.smallest_in_set(k) == (old groups).smallest_in_set(k) }
+    invariant ended
+      == range_list(0, at)
+        .filter(label => (old groups).smallest_in_set(labels.size + label) >= labels.size)
+        .map(label => earlier[label])
 
     first = groups.find(labels.size + at)
     if first < labels.size {
