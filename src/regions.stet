@@ -3,7 +3,7 @@
 // Only the latest slice is kept. Each of its bone cells has a label, which says what open piece it
 // belongs to. All that's known of the earlier slices is in those pieces' measurements.
 import graph { UnionFind }
-import ./grid { Grid }
+import ./grid { Grid, are_neighbors }
 import ./piece { Piece, total_volume }
 
 // A position in a list of open pieces.
@@ -13,7 +13,7 @@ pub type Label = u32 where it < grid.max_side * grid.max_side
 pub data Slice { z: u32, is_bone: [Bool], tops: [u32] }
 
 pub type Regions {
-  grid: Grid,
+  pub readonly grid: Grid,
   pub readonly labels: List<Label?>,
   // The pieces that reach the latest slice, in the order of their first cells there.
   pub readonly open: List<Piece> = [],
@@ -25,6 +25,34 @@ pub spec fn is_continued(label: Int, above: [Label?], is_bone: [Bool]) -> Bool {
   any cell in 0..min(above.size, is_bone.size) {
     is_bone[cell] and above[cell] is some(found) and found == label
   }
+}
+
+// Some of the new slice's cells, and some of the open pieces above it.
+pub spec data Selection { cells: Set<Int>, labels: Set<Int> }
+
+// No bone that's selected touches any that isn't.
+pub spec fn is_separate(
+  selection: Selection,
+  above: [Label?],
+  is_bone: [Bool],
+  width: grid.Side,
+) -> Bool {
+  above.size == is_bone.size and every cell in 0..is_bone.size {
+    if is_bone[cell] {
+      (every other in 0..cell {
+        if is_bone[other] and are_neighbors(cell, other, width) {
+          selection.cells.has(cell) == selection.cells.has(other)
+        }
+      })
+        and if above[cell] is some(label) {
+          selection.cells.has(cell) == selection.labels.has(Int(label))
+        }
+    }
+  }
+}
+
+spec fn Selection.has_member(self, member: Int, cell_count: Int) -> Bool {
+  if member < cell_count { @cells.has(member) } else { @labels.has(member - cell_count) }
 }
 
 pub fn Regions.new(grid: Grid) -> Regions {
@@ -49,6 +77,39 @@ pub fn Regions.add_slice(edit self, slice: Slice) -> List<Piece> {
   claim @labels.size == slice.is_bone.size
   claim every cell, label in @labels { (label is not none) == slice.is_bone[cell] }
 
+  // Bone cells are in one piece if they're neighbors, or lie below the same open piece.
+  claim every a in 0..@labels.size {
+    every b in 0..a {
+      if slice.is_bone[a] and slice.is_bone[b] and are_neighbors(a, b, @grid.width) {
+        @labels[a] == @labels[b]
+      }
+    }
+  }
+
+  claim every a in 0..@labels.size {
+    every b in 0..a {
+      if slice.is_bone[a]
+          and slice.is_bone[b]
+          and (old @labels)[a] is not none
+          and (old @labels)[a] == (old @labels)[b] {
+        @labels[a] == @labels[b]
+      }
+    }
+  }
+
+  // Nothing else is joined: no piece has cells on both sides of a gap.
+  claim every selection: Selection {
+    if is_separate(selection, old @labels, slice.is_bone, @grid.width) {
+      every a in 0..@labels.size {
+        every b in 0..a {
+          if slice.is_bone[a] and @labels[a] == @labels[b] {
+            selection.cells.has(a) == selection.cells.has(b)
+          }
+        }
+      }
+    }
+  }
+
   var groups = group_touching(slice.is_bone, @grid.width, @labels)
   var next = label_cells(edit @labels, edit groups, slice, @grid.width)
   ended = carry_over(@open, edit next, edit groups, @labels)
@@ -58,6 +119,24 @@ pub fn Regions.add_slice(edit self, slice: Slice) -> List<Piece> {
 
 // Returns the pieces that are still open when there are no more slices.
 pub fn Regions.finish(take self) -> List<Piece> { @open }
+
+// Each group of more than one goes by a bone cell, which is its smallest member.
+spec fn has_bone_firsts(groups: UnionFind, is_bone: [Bool]) -> Bool {
+  every member: Int {
+    first = groups.smallest_in_set(member)
+    first == member
+      or (0 <= first < min(member, is_bone.size)
+        and is_bone[first]
+        and groups.smallest_in_set(first) == first)
+  }
+}
+
+spec fn stays_on_one_side(groups: UnionFind, selection: Selection, cell_count: Int) -> Bool {
+  every member: Int {
+    selection.has_member(member, cell_count)
+      == selection.has_member(groups.smallest_in_set(member), cell_count)
+  }
+}
 
 // Groups the new slice's bone cells, and the open pieces above them, by what touches what.
 //
@@ -70,6 +149,28 @@ fn group_touching(is_bone: [Bool], width: grid.Side, above: [Label?]) -> UnionFi
       == is_continued(label, above, is_bone)
   }
 
+  claim has_bone_firsts(result, is_bone)
+  claim every a in 0..is_bone.size {
+    every b in 0..a {
+      if is_bone[a] and is_bone[b] and are_neighbors(a, b, width) {
+        result.smallest_in_set(a) == result.smallest_in_set(b)
+      }
+    }
+  }
+
+  claim every cell in 0..is_bone.size {
+    if is_bone[cell] and above[cell] is some(label) {
+      result.smallest_in_set(cell) == result.smallest_in_set(is_bone.size + label)
+    }
+  }
+
+  claim every selection: Selection {
+    if is_separate(selection, above, is_bone, width) {
+      stays_on_one_side(result, selection, is_bone.size)
+    }
+  }
+
+  proof grid.earlier_neighbors(width)
   var groups = UnionFind.new()
   for cell in 0..is_bone.size {
     invariant every k: Int { groups.smallest_in_set(k) <= k }
@@ -85,6 +186,21 @@ fn group_touching(is_bone: [Bool], width: grid.Side, above: [Label?]) -> UnionFi
     invariant every done in 0..cell {
       if is_bone[done] and above[done] is some(label) {
         groups.smallest_in_set(done) == groups.smallest_in_set(is_bone.size + label)
+      }
+    }
+
+    invariant has_bone_firsts(groups, is_bone)
+    invariant every a in 0..cell {
+      every b in 0..a {
+        if is_bone[a] and is_bone[b] and are_neighbors(a, b, width) {
+          groups.smallest_in_set(a) == groups.smallest_in_set(b)
+        }
+      }
+    }
+
+    invariant every selection: Selection {
+      if is_separate(selection, above, is_bone, width) {
+        stays_on_one_side(groups, selection, is_bone.size)
       }
     }
 
@@ -105,9 +221,17 @@ fn label_cells(
   width: grid.Side,
 ) -> List<Piece> {
   proved require labels.size == slice.is_bone.size
+  proved require has_bone_firsts(groups, slice.is_bone)
   claim total_volume(result) == slice.is_bone.count_of(true)
   claim every k: Int { groups.smallest_in_set(k) == (old groups).smallest_in_set(k) }
   claim every cell, label in labels { (label is not none) == slice.is_bone[cell] }
+  claim every a in 0..labels.size {
+    every b in 0..labels.size {
+      if slice.is_bone[a] and slice.is_bone[b] {
+        (labels[a] == labels[b]) == (groups.smallest_in_set(a) == groups.smallest_in_set(b))
+      }
+    }
+  }
 
   Slice { z, is_bone, tops } = slice
   var pieces = List<Piece>()
@@ -115,6 +239,18 @@ fn label_cells(
     invariant total_volume(pieces) == is_bone[..cell].count_of(true)
     invariant every k: Int { groups.smallest_in_set(k) == (old groups).smallest_in_set(k) }
     invariant every done in 0..cell { (labels[done] is not none) == is_bone[done] }
+    invariant every done in 0..cell {
+      if labels[done] is some(label) { label < pieces.size }
+    }
+
+    invariant every a in 0..cell {
+      every b in 0..cell {
+        if is_bone[a] and is_bone[b] {
+          (labels[a] == labels[b])
+            == ((old groups).smallest_in_set(a) == (old groups).smallest_in_set(b))
+        }
+      }
+    }
 
     if not is_bone[cell] {
       labels[cell] = none
