@@ -11,6 +11,46 @@ pub type Coordinate = Decimal(2)
 
 pub spec fn total_volume(pieces: [Piece]) -> Int { pieces.sum(piece => piece.volume) }
 
+// `whole` has just the measurements that `parts` have together.
+pub spec fn is_made_of(whole: Piece, parts: [Piece]) -> Bool {
+  opaque
+  whole.volume == total_volume(parts)
+    and spans(whole.x, parts.map(part => part.x))
+    and spans(whole.y, parts.map(part => part.y))
+    and spans(whole.z, parts.map(part => part.z))
+    and (every part in parts { whole.depth <= part.depth })
+    and (any part in parts { whole.depth == part.depth })
+}
+
+spec fn spans(whole: Extent, parts: [Extent]) -> Bool {
+  opaque
+  whole.sum == parts.sum(part => part.sum)
+    and (every part in parts { whole.low <= part.low and part.high <= whole.high })
+    and (any part in parts { whole.low == part.low })
+    and (any part in parts { whole.high == part.high })
+}
+
+pub proof fn made_of_itself(piece: Piece) { claim is_made_of(piece, [piece]) }
+
+pub proof fn joining_adds_a_part(whole: Piece, parts: [Piece], part: Piece) {
+  require is_made_of(whole, parts)
+  claim if whole.joined(part) returns joined { is_made_of(joined, parts + [part]) }
+}
+
+pub proof fn parts_of_a_part(whole: Piece, part: Piece, inner: [Piece], others: [Piece]) {
+  require is_made_of(part, inner), is_made_of(whole, [part] + others)
+  claim is_made_of(whole, inner + others)
+
+  spans_of_a_span(whole.x, part.x, inner.map(each => each.x), others.map(each => each.x))
+  spans_of_a_span(whole.y, part.y, inner.map(each => each.y), others.map(each => each.y))
+  spans_of_a_span(whole.z, part.z, inner.map(each => each.z), others.map(each => each.z))
+}
+
+proof fn spans_of_a_span(whole: Extent, part: Extent, inner: [Extent], others: [Extent]) {
+  require spans(part, inner), spans(whole, [part] + others)
+  claim spans(whole, inner + others)
+}
+
 fn Extent.of_cell(at: u32) -> Extent { Extent { low: at, high: at, sum: at } }
 
 fn Extent.joined(self, other: Extent) -> Extent {
@@ -38,5 +78,8 @@ pub fn Piece.center(self) -> [Coordinate; 3] {
 }
 
 fn mean(sum: Int, count: Int) -> Coordinate {
+  // It's within half a hundredth of the exact mean.
+  claim if count > 0 { (200 * sum - 2 * result.units * count).abs() <= count }
+
   Coordinate.from_ratio(sum, count, :half_up) else panic("a piece has at least one cell")
 }

@@ -4,7 +4,9 @@
 // belongs to. All that's known of the earlier slices is in those pieces' measurements.
 import graph { UnionFind }
 import ./grid { Grid, are_neighbors }
-import ./piece { Piece, total_volume }
+import ./piece {
+  Piece, is_made_of, joining_adds_a_part, made_of_itself, parts_of_a_part, total_volume,
+}
 
 // A position in a list of open pieces.
 pub type Label = u32 where it < grid.max_side * grid.max_side
@@ -53,6 +55,43 @@ pub spec fn is_separate(
 
 spec fn Selection.has_member(self, member: Int, cell_count: Int) -> Bool {
   if member < cell_count { @cells.has(member) } else { @labels.has(member - cell_count) }
+}
+
+// The measurements of one cell. Bone is never above the surface, so no default here is ever used.
+pub spec fn Slice.measure(self, cell: Int, width: grid.Side) -> Piece {
+  depth = @z - Int(@tops.get(cell) else 0)
+  Piece.of_cell(u32.of(cell % width) else 0, u32.of(cell / width) else 0, @z, u32.of(depth) else 0)
+}
+
+// The `earlier` pieces that run on into a cell with this label.
+pub spec fn pieces_above(
+  label: Int,
+  labels: [Label?],
+  above: [Label?],
+  earlier: [Piece],
+) -> [Piece] {
+  if earlier.is_empty() { return [] }
+  last = earlier.size - 1
+  before = pieces_above(label, labels, above, earlier[..last])
+  if runs_into(last, label, above, labels) { before + [earlier[last]] } else { before }
+}
+
+pub spec fn runs_into(upper: Int, lower: Int, above: [Label?], labels: [Label?]) -> Bool {
+  any cell in 0..min(above.size, labels.size) {
+    above[cell] is some(top) and top == upper and labels[cell] is some(bottom) and bottom == lower
+  }
+}
+
+// The measurements of each cell that has this label.
+pub spec fn cells_with(label: Int, labels: [Label?], slice: Slice, width: grid.Side) -> [Piece] {
+  if labels.is_empty() { return [] }
+  last = labels.size - 1
+  before = cells_with(label, labels[..last], slice, width)
+  if labels[last] is some(found) and found == label {
+    before + [slice.measure(last, width)]
+  } else {
+    before
+  }
 }
 
 pub fn Regions.new(grid: Grid) -> Regions {
@@ -110,9 +149,34 @@ pub fn Regions.add_slice(edit self, slice: Slice) -> List<Piece> {
     }
   }
 
+  // An open piece has just the measurements of its new cells and the pieces that they continue.
+  claim every label, piece in @open {
+    is_made_of(
+      piece,
+      cells_with(label, @labels, slice, @grid.width)
+        + pieces_above(label, @labels, old @labels, old @open),
+    )
+  }
+
   var groups = group_touching(slice.is_bone, @grid.width, @labels)
   var next = label_cells(edit @labels, edit groups, slice, @grid.width)
-  ended = carry_over(@open, edit next, edit groups, @labels)
+  spec fresh = next
+  ended = carry_over(@open, edit next, edit groups, @labels, proof_only(old @labels))
+  prove every label, piece in next {
+    is_made_of(
+      piece,
+      cells_with(label, @labels, slice, @grid.width)
+        + pieces_above(label, @labels, old @labels, @open),
+    )
+  } by {
+    parts_of_a_part(
+      piece,
+      fresh[label],
+      cells_with(label, @labels, slice, @grid.width),
+      pieces_above(label, @labels, old @labels, @open),
+    )
+  }
+
   @open = next
   ended
 }
@@ -233,6 +297,8 @@ fn label_cells(
     }
   }
 
+  claim every label, piece in result { is_made_of(piece, cells_with(label, labels, slice, width)) }
+
   Slice { z, is_bone, tops } = slice
   var pieces = List<Piece>()
   for cell in 0..is_bone.size {
@@ -252,20 +318,47 @@ fn label_cells(
       }
     }
 
+    invariant every label, piece in pieces {
+      is_made_of(piece, cells_with(label, labels[..cell], slice, width))
+    }
+
+    invariant every label in pieces.size..1 << 48 {
+      cells_with(label, labels[..cell], slice, width) == []
+    }
+
+    spec done = labels[..cell]
     if not is_bone[cell] {
       labels[cell] = none
+      prove labels[..cell + 1][..cell] == done
+      prove every label: Int {
+        cells_with(label, labels[..cell + 1], slice, width) == cells_with(label, done, slice, width)
+      }
+
       continue
     }
 
     part = Piece.of_cell(u32(cell % width), u32(cell / width), z, depth: z - tops[cell])
+    prove part == slice.measure(cell, width)
     first = groups.find(cell)
     if first == cell {
       labels[cell] = Label(pieces.size)
+      proof made_of_itself(part)
       pieces.push(part)
     } else {
       label = labels[first] else panic("a group's first cell is bone")
       labels[cell] = label
+      proof joining_adds_a_part(pieces[label], cells_with(label, done, slice, width), part)
       pieces[label] = pieces[label].joined(part)
+    }
+
+    prove labels[..cell + 1][..cell] == done
+    prove every label: Int {
+      cells_with(label, labels[..cell + 1], slice, width)
+        == if labels[cell] is some(found) and found == label {
+          cells_with(label, done, slice, width) + [part]
+        } else {
+          cells_with(label, done, slice, width)
+        }
     }
   }
 
@@ -278,13 +371,27 @@ fn carry_over(
   edit next: [Piece],
   edit groups: UnionFind,
   labels: [Label?],
+  above: ProofOnly<List<Label?>>,
 ) -> List<Piece> {
+  proved require every upper in 0..earlier.size {
+    first = groups.smallest_in_set(labels.size + upper)
+    every lower in 0..next.size {
+      runs_into(upper, lower, above, labels)
+        == (0 <= first < labels.size and labels[first] is some(found) and found == lower)
+    }
+  }
+
+  claim every label, piece in next {
+    is_made_of(piece, [(old next)[label]] + pieces_above(label, labels, above, earlier))
+  }
+
   claim total_volume(next) + total_volume(result) == total_volume(old next) + total_volume(earlier)
   claim result
     == range_list(0, earlier.size)
       .filter(label => (old groups).smallest_in_set(labels.size + label) >= labels.size)
       .map(label => earlier[label])
 
+  prove every whole in next { is_made_of(whole, [whole]) } by { made_of_itself(whole) }
   var ended = List<Piece>()
   for at, piece in earlier {
     invariant total_volume(next) + total_volume(ended)
@@ -294,11 +401,30 @@ fn carry_over(
       == range_list(0, at)
         .filter(label => (old groups).smallest_in_set(labels.size + label) >= labels.size)
         .map(label => earlier[label])
+    invariant every label, whole in next {
+      is_made_of(whole, [(old next)[label]] + pieces_above(label, labels, above, earlier[..at]))
+    }
+
+    prove earlier[..at + 1][..at] == earlier[..at]
+    prove every label: Int {
+      pieces_above(label, labels, above, earlier[..at + 1])
+        == if runs_into(at, label, above, labels) {
+          pieces_above(label, labels, above, earlier[..at]) + [piece]
+        } else {
+          pieces_above(label, labels, above, earlier[..at])
+        }
+    }
 
     first = groups.find(labels.size + at)
     if first < labels.size {
       label = labels[first] else panic("a group's first cell is bone")
-      next[label] = next[label].joined(piece)
+      lower = next[label]
+      proof joining_adds_a_part(
+        lower,
+        [(old next)[label]] + pieces_above(label, labels, above, earlier[..at]),
+        piece,
+      )
+      next[label] = lower.joined(piece)
     } else {
       ended.push(piece)
     }
