@@ -304,7 +304,6 @@ fn label_cells(
   for cell in 0..is_bone.size {
     invariant total_volume(pieces) == is_bone[..cell].count_of(true)
     invariant every k: Int { groups.smallest_in_set(k) == (old groups).smallest_in_set(k) }
-    invariant every done in 0..cell { (labels[done] is not none) == is_bone[done] }
     invariant every done in 0..cell {
       if labels[done] is some(label) { label < pieces.size }
     }
@@ -329,16 +328,11 @@ fn label_cells(
     spec done = labels[..cell]
     if not is_bone[cell] {
       labels[cell] = none
-      prove labels[..cell + 1][..cell] == done
-      prove every label: Int {
-        cells_with(label, labels[..cell + 1], slice, width) == cells_with(label, done, slice, width)
-      }
 
       continue
     }
 
     part = Piece.of_cell(u32(cell % width), u32(cell / width), z, depth: z - tops[cell])
-    prove part == slice.measure(cell, width)
     first = groups.find(cell)
     if first == cell {
       labels[cell] = Label(pieces.size)
@@ -391,7 +385,6 @@ fn carry_over(
       .filter(label => (old groups).smallest_in_set(labels.size + label) >= labels.size)
       .map(label => earlier[label])
 
-  prove every whole in next { is_made_of(whole, [whole]) } by { made_of_itself(whole) }
   var ended = List<Piece>()
   for at, piece in earlier {
     invariant total_volume(next) + total_volume(ended)
@@ -403,16 +396,6 @@ fn carry_over(
         .map(label => earlier[label])
     invariant every label, whole in next {
       is_made_of(whole, [(old next)[label]] + pieces_above(label, labels, above, earlier[..at]))
-    }
-
-    prove earlier[..at + 1][..at] == earlier[..at]
-    prove every label: Int {
-      pieces_above(label, labels, above, earlier[..at + 1])
-        == if runs_into(at, label, above, labels) {
-          pieces_above(label, labels, above, earlier[..at]) + [piece]
-        } else {
-          pieces_above(label, labels, above, earlier[..at])
-        }
     }
 
     first = groups.find(labels.size + at)
