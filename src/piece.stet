@@ -1,5 +1,6 @@
 // The measurements of some bone cells. They take the same room however many cells there are, and
 // two sets of them can be joined without the cells, so old slices needn't be kept.
+part proofs/piece
 
 // The cells' lowest and highest coordinate on one axis, and the sum of all their coordinates.
 pub data Extent { low: u32, high: u32, sum: Int }
@@ -28,27 +29,6 @@ spec fn spans(whole: Extent, parts: [Extent]) -> Bool {
     and (every part in parts { whole.low <= part.low and part.high <= whole.high })
     and (any part in parts { whole.low == part.low })
     and (any part in parts { whole.high == part.high })
-}
-
-pub proof fn made_of_itself(piece: Piece) { claim is_made_of(piece, [piece]) }
-
-pub proof fn joining_adds_a_part(whole: Piece, parts: [Piece], part: Piece) {
-  require is_made_of(whole, parts)
-  claim if whole.joined(part) returns joined { is_made_of(joined, parts + [part]) }
-}
-
-pub proof fn parts_of_a_part(whole: Piece, part: Piece, inner: [Piece], others: [Piece]) {
-  require is_made_of(part, inner), is_made_of(whole, [part] + others)
-  claim is_made_of(whole, inner + others)
-
-  spans_of_a_span(whole.x, part.x, inner.map(each => each.x), others.map(each => each.x))
-  spans_of_a_span(whole.y, part.y, inner.map(each => each.y), others.map(each => each.y))
-  spans_of_a_span(whole.z, part.z, inner.map(each => each.z), others.map(each => each.z))
-}
-
-proof fn spans_of_a_span(whole: Extent, part: Extent, inner: [Extent], others: [Extent]) {
-  require spans(part, inner), spans(whole, [part] + others)
-  claim spans(whole, inner + others)
 }
 
 fn Extent.of_cell(at: u32) -> Extent { Extent { low: at, high: at, sum: at } }
