@@ -38,6 +38,11 @@ fn Extent.joined(self, other: Extent) -> Extent {
 }
 
 pub fn Piece.of_cell(x: u32, y: u32, z: u32, depth: u32) -> Piece {
+  claim result.volume == 1 and result.depth == depth
+  claim result.x.low == result.x.high == result.x.sum == x
+  claim result.y.low == result.y.high == result.y.sum == y
+  claim result.z.low == result.z.high == result.z.sum == z
+
   Piece { volume: 1, x: Extent.of_cell(x), y: Extent.of_cell(y), z: Extent.of_cell(z), depth }
 }
 

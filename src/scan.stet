@@ -68,8 +68,12 @@ pub fn Scan.add_slice(edit self, densities: [Density]) -> List<Piece> fails TooM
   }
 
   claim if succeeds { counts_report(old @totals, result, @totals) }
+
+  // It reports just the regions that this slice's bone doesn't continue, apart from the specks.
   claim if succeeds {
-    every piece in result { piece.volume >= @settings.min_volume }
+    is_bone = densities.map(density => @settings.bone.low <= density <= @settings.bone.high)
+    result == regions.not_continued(old @regions.open, old @regions.labels, is_bone)
+      .filter(region => region.volume >= @settings.min_volume)
   }
 
   if @totals.slices >= max_slices { fail TooManySlices {} }
@@ -90,7 +94,8 @@ pub fn Scan.finish(take self) -> (List<Piece>, Totals) {
   claim result.1.pieces.cells + result.1.specks.cells == result.1.bone_cells
   claim result.1.bone_cells == (old self).totals.bone_cells
   claim counts_report((old self).totals, result.0, result.1)
-  claim every piece in result.0 { piece.volume >= (old self).settings.min_volume }
+  claim result.0
+    == (old self).regions.open.filter(region => region.volume >= (old self).settings.min_volume)
 
   var totals = @totals
   pieces = discard_specks(@regions.finish(), @settings.min_volume, edit totals)
