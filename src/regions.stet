@@ -5,6 +5,7 @@
 part regions_spec, proofs/regions
 
 import graph { UnionFind }
+import tasks
 import ./grid { Grid, are_neighbors }
 import ./piece { Piece, is_made_of, total_volume }
 
@@ -91,6 +92,7 @@ fn group_touching(is_bone: [Bool], width: grid.Side, above: [Label?]) -> UnionFi
   for cell in 0..is_bone.size {
     invariant groups_touching(groups, cell, is_bone, width, above)
 
+    share_core(cell)
     if not is_bone[cell] { continue }
     if cell % width > 0 and is_bone[cell - 1] { _ = groups.union(cell, cell - 1) }
     if cell >= width and is_bone[cell - width] { _ = groups.union(cell, cell - width) }
@@ -132,6 +134,7 @@ fn label_cells(
       cells_with(label, labels[..cell], slice, width) == []
     }
 
+    share_core(cell)
     spec done = labels[..cell]
     if not is_bone[cell] {
       labels[cell] = none
@@ -201,6 +204,7 @@ fn carry_over(
       is_made_of(whole, [(old next)[label]] + pieces_above(label, labels, above, earlier[..at]))
     }
 
+    share_core(at)
     first = groups.find(labels.size + at)
     if first < labels.size {
       label = labels[first] else panic("a group's first cell is bone")
@@ -217,4 +221,10 @@ fn carry_over(
   }
 
   ended
+}
+
+// A large slice can take a second, so now and then the core's other connections get a turn. A
+// canceled task still finishes its slice, and stops at its next read.
+fn share_core(step: Size) {
+  if (step + 1) % 16_384 == 0 { _ = tasks.yield_now() }
 }

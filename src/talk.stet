@@ -1,5 +1,6 @@
 // Handles one connection, which carries any number of scans, one after another.
 import net
+import tasks
 import server/listener { Connection }
 import ./grid { Grid }
 import ./piece { Piece }
@@ -67,7 +68,10 @@ fn answer_slice(edit connection: Connection, edit scan: Scan, format: Format) {
 // `totals` already counts these pieces, so the last of them gets that count as its id.
 fn send_pieces(edit connection: Connection, pieces: [Piece], totals: Totals) {
   first_id = totals.pieces.regions - pieces.size + 1
-  for at, piece in pieces { connection.send(protocol.piece_line(first_id + at, piece)) }
+  for at, piece in pieces {
+    connection.send(protocol.piece_line(first_id + at, piece))
+    _ = tasks.yield_now()  // There may be millions, and a send to a fast reader never waits.
+  }
 }
 
 fn read_slice(edit connection: Connection, grid: Grid, format: Format) -> List<Density> {
