@@ -15,6 +15,7 @@ pub type Problem =
   | bad_command
   | bad_setting
   | bad_slice
+  | unfinished
   | too_many_slices
   | too_long
   | busy

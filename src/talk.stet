@@ -32,7 +32,13 @@ fn serve_scans(edit connection: Connection) {
     :scan(settings, format) = read_command(edit connection)
       else fail Refusal { problem: :bad_command, detail: "no scan has begun" }
     connection.flush()  // The last scan's results shouldn't wait for this one's room.
-    has_run = room.run_when_free(settings.grid, () => run_scan(edit connection, settings, format))
+    has_run = room.run_when_free(settings.grid, () => {
+      // A client that has only stopped sending can still read why it got no totals.
+      run_scan(edit connection, settings, format) catch listener.EndReason(:closed) {
+        fail Refusal { problem: :unfinished, detail: "the input stopped before the scan's end" }
+      }
+    })
+
     if not has_run { fail busy() }
   }
 }

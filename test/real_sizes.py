@@ -89,6 +89,12 @@ def worst_slices_fit_in_their_room():
     assert lines[-1].endswith(" pieces=1052676 piece_cells=1052676 specks=0 speck_cells=0"), lines[-1]
 
 
+def slice_that_is_too_short():
+    # Its missing bytes are taken from the "end" that follows it, and then the input runs out.
+    lines = scan("width=4 height=4 bone=1..1 format=u8", [b"\1" * 16, b"\0" * 9])
+    assert lines == ["ready", "ok z=0 open=1", "error unfinished the input stopped before the scan's end"], lines
+
+
 def many_clients_at_once():
     def rod_volume(length):
         lines = scan("width=8 height=8 bone=1..1 format=u8", [b"\1" * 64] * length)
@@ -117,6 +123,7 @@ with server(memory="4G"):
     largest_slices_in_each_format()
     most_regions()
     most_slices()
+    slice_that_is_too_short()
     many_clients_at_once()
 
 with server(memory="48M"):
