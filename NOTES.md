@@ -12,3 +12,15 @@
 5. A piece's volume, box, center and depth are those of its cells. No part of it lies nearer the surface than its depth says.
 6. The server's memory depends on the size of a slice, and not on how many slices have been sent.
 7. What one client sends never changes another's results.
+
+## Other rules
+- Pieces are numbered from 1 in each scan. Those that end together are in the order of their first cells in their last slice.
+- A piece that touches a side of the scan, or its last slice, is reported like any other.
+- A center's halves are rounded up.
+- Air below the surface is a cavity, and counts toward depth as rock does.
+- In format `u8`, a bone range that begins above 255 is refused, since it could find nothing.
+- A command may have 256 bytes, and a row of text 256 more than 8 for each cell. Lines end in LF or CR LF, and a blank one is an error.
+- A client may be silent for ten minutes, and take ten minutes over one slice. One that reads nothing for a minute while replies are waiting is dropped.
+- A scan sets aside 224 bytes for each cell of a slice, which is enough for the worst slices. Scans share half of the server's memory, and one address gets half of that. A scan that finds no room within 5 seconds is told `busy`.
+- A scan that's larger than its address's share, or than the whole, is let in as the only one there. If it does run out of memory, its connection is reset with no `done`.
+- A shutdown doesn't wait for scans to end, and a scan can't be resumed.

@@ -1,6 +1,94 @@
 # Bones Inside the Block
 
-A TCP server that follows bone through a stream of X-ray scan slices, and describes each buried fossil piece as soon as it ends.
+A TCP server that follows bone through a stream of X-ray scan slices, and describes each buried fossil piece as soon as it ends. It keeps only neighboring slices, so a scan can be far larger than memory.
 
     stet build
     tmp/main --listen 127.0.0.1:7070
+
+There's no sign-in or encryption, so listen only where you trust the callers. Nothing is saved.
+
+## Try it
+This block has a sloping top, two branches that meet in a later slice, and a speck. Air is 0, rock is 4 and bone is 9. In bash:
+
+    exec 3<>/dev/tcp/127.0.0.1/7070
+    cat >&3 <<END
+    scan width=5 height=2 bone=8..10 max_air=1 min_volume=2
+    slice
+    4 4 0 0 0
+    4 4 0 0 0
+    slice
+    4 4 4 4 0
+    4 4 4 4 0
+    slice
+    9 4 9 4 4
+    4 4 4 4 4
+    slice
+    9 9 9 4 4
+    4 4 4 4 9
+    slice
+    4 4 4 4 4
+    4 4 4 4 4
+    end
+    END
+    sed -E '/^(done|error) /q' <&3
+
+It prints:
+
+    ready
+    ok z=0 open=0
+    ok z=1 open=0
+    ok z=2 open=2
+    ok z=3 open=2
+    piece id=1 volume=5 x=0..2 y=0..0 z=2..3 center=1.00,0.00,2.60 depth=1
+    ok z=4 open=0
+    done slices=5 bone_cells=6 pieces=1 piece_cells=5 specks=1 speck_cells=1
+
+To stream a folder of raw 16-bit slices, whose names sort from the top down:
+
+    exec 3<>/dev/tcp/127.0.0.1/7070
+    {
+      echo scan width=512 height=512 bone=30000..45000 max_air=5000 format=u16le
+      for file in slices/*.raw; do echo slice; cat "$file"; done
+      echo end
+    } >&3 &
+    sed -E '/^(done|error) /q' <&3
+
+## The protocol
+Commands and replies are lines of text. You needn't wait for a reply before you send more, but keep reading as you send. A connection carries any number of scans, one after another.
+
+| Send | The reply |
+|-|-|
+| `scan NAME=VALUE …` | `ready` |
+| `slice`, and then its densities, row by row | A `piece` line for each piece that this slice doesn't continue. Then `ok`, with the slice's number and how many regions are still open |
+| `end` | A `piece` line for each piece that reaches the last slice. Then `done`, with the totals |
+
+| Setting | Meaning | Default |
+|-|-|-|
+| `width`, `height` | The size of a slice in cells, up to 4096 each | Required |
+| `bone` | The densities that count as bone, as `LOW..HIGH`, including both. Densities run from 0 to 65535 | Required |
+| `min_volume` | A finished region with fewer cells is a speck, which is counted but not described | 8 |
+| `max_air` | The highest density that isn't part of the block. It has to be below `bone` | Nothing is air |
+| `format` | `text` is a line of numbers for each row. `u8` and `u16le` are one or two raw bytes for each cell, with nothing between or after the rows | `text` |
+
+Slices are level, and go from the top down. Two cells touch if they share a face. All measurements are in cells, counted from 0: x along a row, y across the rows and z down the slices.
+- `volume` is the number of cells, and `x`, `y` and `z` are the bounding box, including both ends.
+- `center` is the mean position of the cells, to two places.
+- `depth` is the fewest cells between any part of the piece and the surface straight above that part, so 0 means that it's exposed on top. The surface is the first cell in each column that isn't air. **Set `max_air` above any noise or packing over the block,** or that's taken for the surface, and the bone is shallower than it's said to be.
+
+A problem gets `error CODE explanation`, and the connection is closed. The codes are `bad_command`, `bad_setting`, `bad_slice`, `unfinished`, `too_many_slices` (over 500,000), `too_long`, `busy`, `idle` and `shutdown`. Pieces that were already reported stand, but a scan is only complete if it ends with `done`.
+
+A typical slice takes about 10 ns and 15 bytes for each cell, and the worst about ten times that, plus the time to send its pieces. Set `STET_MEMORY`, as in `STET_MEMORY=8G`, to limit the server's memory.
+
+## What's proved
+These hold for every slice that the code finishes, whatever came before it:
+- Every cell in the bone range is counted exactly once: in a reported piece, among the specks or in a region that's still open. After `end`, none is open.
+- A region ends exactly when the new slice has no bone right below it, so never while it could grow, and never late. It's then a piece exactly if it has at least `min_volume` cells.
+- Bone cells that are neighbors, or lie below the same open region, become one region. No region reaches across a gap.
+- A region's volume, box, sums of coordinates and smallest depth are just those of its new cells and the regions that they continue.
+
+These are only tested:
+- That those steps add up to the right pieces for a whole block. Replies are compared with a flood fill of random blocks, and pieces with one of every block in five small shapes.
+- Finding the surface, numbering the slices, working out the center from the sums, reading commands and densities, and writing replies.
+- That a scan that's broken off reports no open piece, that clients don't affect each other's results, and that memory doesn't grow with the number of slices.
+
+Indexes and overflow are checked at run time, where a failure would end just that connection.
