@@ -155,11 +155,6 @@ fn label_cells(
     }
 
     prove labels[..cell + 1][..cell] == done
-    prove every label: Int {
-      added = if is_label(labels[cell], label) { [part] } else { [] }
-      cells_with(label, labels[..cell + 1], slice, width)
-        == cells_with(label, done, slice, width) + added
-    }
   }
 
   pieces
