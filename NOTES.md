@@ -9,7 +9,7 @@
 2. Every cell in the bone range is counted exactly once, in a piece or among the specks, and no other cell is counted.
 3. No piece is reported while it could still grow, not even when a scan is broken off.
 4. A piece is reported as soon as it ends: in the reply to the first slice that doesn't continue it.
-5. A piece's volume, box, center and depth are those of its cells. No part of it lies nearer the surface than its depth says.
+5. A piece's volume, box, center and depth are those of its cells. No part of it lies nearer the surface straight above that part than its depth says. A surface to one side may be nearer.
 6. The server's memory depends on the size of a slice, and not on how many slices have been sent.
 7. What one client sends never changes another's results.
 

@@ -39,6 +39,16 @@ test "a piece is reported by the first slice that doesn't continue it" with scen
   })
 }
 
+test "depth is to the surface straight above, even where the surface beside is nearer"
+    with scenarios {
+  with_server(() => {
+    _ = send("a", "scan width=2 height=1 bone=9..9 max_air=0 min_volume=1\n")
+    _ = send("a", "slice\n0 4\n".repeat(3) + "slice\n4 9\n")
+    expect send("a", "end\n").lines()[0]
+      == "piece id=1 volume=1 x=1..1 y=0..0 z=3..3 center=1.00,0.00,3.00 depth=3"
+  })
+}
+
 test "the next scan on a connection starts afresh" with scenarios {
   with_server(() => {
     whole_scan = "{small_scan}slice\r\n5 5 1\r\nend\r\n"
