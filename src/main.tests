@@ -1,8 +1,7 @@
 // These tests run the real main on a simulated network and clock.
-import random
 import tasks
 import server/scenarios { checkpoint, close, send_sigterm, wait, write_bytes }
-import ./flood_fill { Cell, highest, lowest }
+import ./blocks { small_block, varied_block }
 import ./protocol { Format }
 
 fn with_server(scenario: fn()) {
@@ -131,98 +130,22 @@ test "a shutdown doesn't wait for an idle client, or report its open piece" with
 
 // ## Whole scans, compared with a flood fill
 
-// Its densities are indexed by z, y and x. Air is 0 or 1, bone is 3 or 4, and the rest is rock.
-type Block { width: Int, height: Int, densities: List<List<List<u8>>>, min_volume: Int }
-
-fn random_block(seed: u32) -> Block {
-  var rng = random.new(seed)
-  width = 1 + rng.below(6)
-  height = 1 + rng.below(6)
-  densities = List.filled_by(rng.below(9), _ => {
-    List.filled_by(height, _ => List.filled_by(width, _ => u8(rng.below(6))))
-  })
-
-  Block { width, height, densities, min_volume: 1 + rng.below(4) }
-}
-
-fn Block.request(self, format: Format) -> List<u8> {
-  settings = "bone=3..4 max_air=1 min_volume={@min_volume} format={format.name}"
-  var bytes = "scan width={@width} height={@height} {settings}\n".into_bytes()
-  for rows in @densities {
-    bytes.extend("slice\n")
-    for row in rows {
-      match format {
-        :text => bytes.extend(row.map(density => "{density}").join(" ") + "\n")
-        :u8 => bytes.extend(row)
-        :u16le => for density in row { bytes.extend([density, 0]) }
-      }
-    }
-  }
-
-  concat([bytes, "end\n"])
-}
-
-fn Block.bone(self) -> List<Cell> {
-  var cells = List<Cell>()
-  for z, rows in @densities {
-    for y, row in rows {
-      for x, density in row {
-        if density is 3 | 4 { cells.push(Cell { x, y, z }) }
-      }
-    }
-  }
-
-  cells
-}
-
-fn Block.depth(self, cell: Cell) -> Int {
-  cell.z - (@densities.find_where(rows => rows[cell.y][cell.x] > 1) else panic("bone isn't air"))
-}
-
-fn Block.describe(self, cells: [Cell]) -> Text {
-  axes = [cells.map(cell => cell.x), cells.map(cell => cell.y), cells.map(cell => cell.z)]
-  box = axes[..].map(axis => "{lowest(axis)}..{highest(axis)}")
-  center = axes[..].map(axis => {
-    hundredths = (200 * axis.sum() + axis.size) / (2 * axis.size)
-    "{hundredths / 100}.{(hundredths % 100).zero_pad(2)}"
-  })
-
-  depth = lowest(cells.map(cell => @depth(cell)))
-  "volume={cells.size} x={box[0]} y={box[1]} z={box[2]} center={center.join(",")} depth={depth}"
-}
-
-fn Block.expected_reply(self) -> List<Text> {
-  bone = @bone()
-  regions = flood_fill.pieces_of(bone)
-  pieces = regions.filter(cells => cells.size >= @min_volume)
-  specks = regions.filter(cells => cells.size < @min_volume)
-  var lines: List<Text> = ["ready"]
-  for z in 0..=@densities.size {
-    for at, cells in pieces {
-      if flood_fill.last_slice(cells) == z - 1 {
-        lines.push("piece id={at + 1} {@describe(cells)}")
-      }
-    }
-
-    open = flood_fill.pieces_of(bone.filter(cell => cell.z <= z))
-      .count(cells => flood_fill.last_slice(cells) == z)
-    if z < @densities.size { lines.push("ok z={z} open={open}") }
-  }
-
-  lines.push(
-    "done slices={@densities.size} bone_cells={bone.size}"
-      + " pieces={pieces.size} piece_cells={pieces.sum(cells => cells.size)}"
-      + " specks={specks.size} speck_cells={specks.sum(cells => cells.size)}"
-  )
-  lines
-}
-
 test "every reply to a random block agrees with a flood fill, in each format" with scenarios {
   with_server(() => {
     for seed in 0..100 {
-      block = random_block(u32(seed))
-      expected = block.expected_reply().join("\n") + "\n"
+      block = small_block(u32(seed))
+      expected = block.expected_reply()
       for format in Format.all { expect send("a", block.request(format)) == expected }
+    }
+  })
+}
+
+test "so does every reply to a wide block, with any settings and densities" (seed: u32)
+    with scenarios {
+  with_server(() => {
+    for format in Format.all {
+      block = varied_block(seed, format, max_side: 40)
+      expect send("a", block.request(format)) == block.expected_reply()
     }
   })
 }
