@@ -149,3 +149,39 @@ test "so does every reply to a wide block, with any settings and densities" (see
     }
   })
 }
+
+// The clients take turns slice by slice, and `simulate` varies the order. Each scans one block
+// after another, so scans also begin and end while others are open.
+test "clients with different settings each get just the replies that they would alone" (seed: u32)
+    with scenarios {
+  with_server(() => {
+    _ = simulate(only: [], () => tasks.map_index(4, client => {
+      for turn in 0..2 {
+        format = Format.all[(client + turn) % Format.all.size]
+        block = varied_block(seed +% u32(2 * client + turn), format, max_side: 8)
+        replies = block.requests(format).map(request => send("client-{client}", request))
+        expect replies == block.expected_replies()
+      }
+    }))
+  })
+}
+
+test "a client that goes wrong between another's slices doesn't change its replies" (seed: u32)
+    with scenarios {
+  with_server(() => {
+    block = varied_block(seed, :text, max_side: 8)
+    requests = block.requests(:text)
+    for at, expected in block.expected_replies() {
+      // This one has the same settings, and is left with open regions.
+      rival = "rival-{at}"
+      _ = send(rival, concat([requests[0], requests[1]]))
+      match at % 3 {
+        0 => expect send_last(rival, "slice\nrubble\n").starts_with("error bad_slice ")
+        1 => close(rival)
+        else => expect send(rival, "slice\n") == ""
+      }
+
+      expect send("a", requests[at]) == expected
+    }
+  })
+}
