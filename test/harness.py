@@ -29,14 +29,17 @@ def connect(source="127.0.0.1"):
 
 
 def scan(settings, slices):
-    """Streams a whole scan while it reads the replies, and returns their lines."""
+    """Streams a whole scan, and returns the lines of the replies."""
+    return talk([f"scan {settings}\n".encode(), *(b"slice\n" + densities for densities in slices), b"end\n"])
+
+
+def talk(requests):
+    """Sends the requests and ends the input, while it reads the replies. It returns their lines."""
     with connect() as connection:
 
         def write():
-            connection.sendall(f"scan {settings}\n".encode())
-            for densities in slices:
-                connection.sendall(b"slice\n" + densities)
-            connection.sendall(b"end\n")
+            for request in requests:
+                connection.sendall(request)
             connection.shutdown(socket.SHUT_WR)
 
         threading.Thread(target=write, daemon=True).start()

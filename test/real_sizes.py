@@ -2,7 +2,7 @@
 """Tries the built server on what a simulation can't show: real sockets, sizes and memory."""
 from concurrent.futures import ThreadPoolExecutor
 
-from harness import connect, scan, server
+from harness import connect, scan, server, talk
 
 
 def checkerboards(side):
@@ -42,6 +42,13 @@ def scan_larger_than_memory():
     assert lines[-1].endswith(" specks=39321600 speck_cells=39321600"), lines[-1]
 
 
+def reported_pieces_are_not_kept():
+    # These pieces would take 128M.
+    slices = [b"\1\0" * 4, b"\0\1" * 4] * 250_000
+    lines = scan("width=8 height=1 bone=1..1 min_volume=1 format=u8", slices)
+    assert lines[-1].endswith(" pieces=2000000 piece_cells=2000000 specks=0 speck_cells=0"), lines[-1]
+
+
 def worst_slices_fit_in_their_room():
     # The number of pieces is just over a power of two, so their lists have the most spare room.
     lines = scan("width=1026 height=1026 bone=1..1 min_volume=1 format=u8", checkerboards(1026))
@@ -53,6 +60,29 @@ def slice_that_is_too_short():
     # Its missing bytes are taken from the "end" that follows it, and then the input runs out.
     lines = scan("width=4 height=4 bone=1..1 format=u8", [b"\1" * 16, b"\0" * 9])
     assert lines == ["ready", "ok z=0 open=1", "error unfinished the input stopped before the scan's end"], lines
+
+
+def input_that_stops_at_any_byte():
+    # A piece is open after each slice. Half of the last "55" would pass for rock, and end one.
+    rows = [[55, 0, 55], [0, 0, 55], [55, 0, 55]]
+    replies = [
+        ["ok z=0 open=2"],
+        ["piece id=1 volume=1 x=0..0 y=0..0 z=0..0 center=0.00,0.00,0.00 depth=0", "ok z=1 open=1"],
+        ["ok z=2 open=2"],
+    ]
+    for name, encode in [
+        ("text", lambda row: " ".join(map(str, row)).encode() + b"\n"),
+        ("u8", bytes),
+        ("u16le", lambda row: bytes(byte for density in row for byte in (density, 0))),
+    ]:
+        sent = f"scan width=3 height=1 bone=55..55 min_volume=1 format={name}\n".encode()
+        answered = ["ready"]
+        for request, reply in [*zip((b"slice\n" + encode(row) for row in rows), replies), (b"end\n", [])]:
+            for size in range(len(request)):
+                lines = talk([sent + request[:size]])
+                assert lines == answered + ["error unfinished the input stopped before the scan's end"], lines
+            sent += request
+            answered += reply
 
 
 def many_clients_at_once():
@@ -84,10 +114,12 @@ with server(memory="4G"):
     most_regions()
     most_slices()
     slice_that_is_too_short()
+    input_that_stops_at_any_byte()
     many_clients_at_once()
 
 with server(memory="48M"):
     scan_larger_than_memory()
+    reported_pieces_are_not_kept()
 
 with server(memory="230M"):  # That scan sets aside 225M.
     worst_slices_fit_in_their_room()
