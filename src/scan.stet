@@ -36,7 +36,13 @@ pub type Scan {
   pub readonly totals: Totals,
   regions: Regions,
   tops: List<u32>,
+  // Every slice so far. The server doesn't keep these: they're only for claims to speak of.
+  pub readonly slices: ProofOnly<List<List<Density>>> = proof_only([]),
 }
+  claim @totals.slices == @slices.size
+  claim @regions.grid == @settings.grid and @tops.size == @settings.grid.cell_count()
+  // Depths are measured from the first cell in each column that isn't air.
+  claim surface.is_surface(@tops, @slices, @settings.max_air)
   // Every bone cell so far is in a reported piece, among the specks, or in an open region.
   claim @totals.bone_cells
     == @totals.pieces.cells + @totals.specks.cells + total_volume(@regions.open)
@@ -50,6 +56,8 @@ pub spec fn counts_report(before: Totals, reported: [Piece], after: Totals) -> B
 }
 
 pub fn Scan.new(settings: Settings) -> Scan {
+  claim result.settings == settings and result.slices.is_empty()
+
   tops = List.filled(settings.grid.cell_count(), u32(0))
   Scan { settings, totals: Totals {}, regions: Regions.new(settings.grid), tops }
 }
@@ -61,6 +69,9 @@ pub fn Scan.open_count(self) -> Size { @regions.open.size }
 pub fn Scan.add_slice(edit self, densities: [Density]) -> List<Piece> fails TooManySlices {
   require densities.size == @settings.grid.cell_count()
   claim fails == (old @totals.slices >= max_slices)
+  claim if fails { identical(self, old self) }
+  claim @settings == old @settings
+  claim if succeeds { @slices == old @slices + [densities] }
   claim if succeeds {
     @totals.bone_cells
       == old @totals.bone_cells
@@ -79,6 +90,13 @@ pub fn Scan.add_slice(edit self, densities: [Density]) -> List<Piece> fails TooM
   if @totals.slices >= max_slices { fail TooManySlices {} }
   z = u32(@totals.slices)
   if @settings.max_air is some(air) { surface.lower_through_air(edit @tops, densities, air, z) }
+  prove every cell, top in @tops {
+    top == surface.top_of(@slices + [densities], cell, @settings.max_air)
+  } by {
+    surface.one_more_slice(@slices, densities, cell, @settings.max_air)
+  }
+
+  @slices = proof_only(@slices + [densities])
 
   bone = @settings.bone
   is_bone = densities.map(density => bone.low <= density <= bone.high)
