@@ -38,23 +38,8 @@ pub fn Regions.add_slice(edit self, slice: Slice) -> List<Piece> {
   // A piece is returned exactly when nothing continues it: never sooner, and never later.
   claim result == not_continued(old @open, old @labels, slice.is_bone)
 
-  // The labels, which the next slice is judged by, are on just this slice's bone.
-  claim @labels.size == slice.is_bone.size
-  claim every cell, label in @labels { (label is not none) == slice.is_bone[cell] }
-
-  // What touches is joined, and no piece reaches across a gap.
-  claim joins_what_touches(@labels, old @labels, @grid.width)
-  claim every selection: Selection {
-    if selection.is_separate(old @labels, slice.is_bone, @grid.width) {
-      selection.splits_no_piece(@labels)
-    }
-  }
-
-  // An open piece has just the measurements of its new cells and the pieces that they continue.
-  claim every label, piece in @open {
-    cells = cells_with(label, @labels, slice, @grid.width)
-    is_made_of(piece, cells + pieces_above(label, @labels, old @labels, old @open))
-  }
+  // The open pieces are joined and measured rightly.
+  claim @follows(old self, slice)
 
   var groups = group_touching(slice.is_bone, @grid.width, @labels)
   var next = label_cells(edit @labels, edit groups, slice, @grid.width)
@@ -114,6 +99,10 @@ fn label_cells(
   claim total_volume(result) == slice.is_bone.count_of(true)
   claim same_groups(groups, old groups)
   claim labels_groups(labels, groups, slice.is_bone)
+  claim every found in labels {
+    if found is some(label) { label < result.size }
+  }
+
   claim every label, piece in result { is_made_of(piece, cells_with(label, labels, slice, width)) }
 
   Slice { z, is_bone, tops } = slice

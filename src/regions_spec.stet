@@ -2,6 +2,31 @@
 // `labels` is the new slice's.
 part of regions
 
+// These are the regions that `before` leaves open once `slice` is added.
+pub spec fn Regions.follows(self, before: Regions, slice: Slice) -> Bool {
+  // The labels, which the next slice is judged by, are on just this slice's bone.
+  is_labeled = @labels.size == slice.is_bone.size and every cell, label in @labels {
+    (label is not none) == slice.is_bone[cell]
+      and (if label is some(number) { number < @open.size } else { true })
+  }
+
+  // What touches is joined, and no piece reaches across a gap.
+  is_joined = joins_what_touches(@labels, before.labels, @grid.width)
+    and every selection: Selection {
+      if selection.is_separate(before.labels, slice.is_bone, @grid.width) {
+        selection.splits_no_piece(@labels)
+      }
+    }
+
+  // An open piece has just the measurements of its new cells and the pieces that they continue.
+  is_measured = every label, piece in @open {
+    cells = cells_with(label, @labels, slice, @grid.width)
+    is_made_of(piece, cells + pieces_above(label, @labels, before.labels, before.open))
+  }
+
+  @grid == before.grid and is_labeled and is_joined and is_measured
+}
+
 // ## When a piece ends
 
 // The `earlier` pieces that have no bone right below any of their cells.
@@ -32,7 +57,7 @@ pub spec fn joins_what_touches(labels: [Label?], above: [Label?], width: grid.Si
 }
 
 // Some of the new slice's cells, and some of the pieces above it.
-pub spec data Selection { cells: Set<Int>, labels: Set<Int> }
+pub spec data Selection { cells: SpecSet<Int>, labels: SpecSet<Int> }
 
 // No bone that's selected touches any that isn't.
 pub spec fn Selection.is_separate(

@@ -80,11 +80,19 @@ pub fn Scan.add_slice(edit self, densities: [Density]) -> List<Piece> fails TooM
 
   claim if succeeds { counts_report(old @totals, result, @totals) }
 
-  // It reports just the regions that this slice's bone doesn't continue, apart from the specks.
+  // It reports just the regions that this slice's bone doesn't continue, apart from the specks,
+  // which it counts.
   claim if succeeds {
     is_bone = densities.map(density => @settings.bone.low <= density <= @settings.bone.high)
-    result == regions.not_continued(old @regions.open, old @regions.labels, is_bone)
-      .filter(region => region.volume >= @settings.min_volume)
+    ended = regions.not_continued(old @regions.open, old @regions.labels, is_bone)
+    result == ended.filter(region => region.volume >= @settings.min_volume)
+      and @totals.specks.regions == old @totals.specks.regions + ended.size - result.size
+  }
+
+  // The open regions are joined and measured by this slice's bone, its number and the surface.
+  claim if succeeds {
+    is_bone = densities.map(density => @settings.bone.low <= density <= @settings.bone.high)
+    @regions.follows(old @regions, Slice { z: u32(old @totals.slices), is_bone, tops: @tops })
   }
 
   if @totals.slices >= max_slices { fail TooManySlices {} }
@@ -114,6 +122,9 @@ pub fn Scan.finish(take self) -> (List<Piece>, Totals) {
   claim counts_report((old self).totals, result.0, result.1)
   claim result.0
     == (old self).regions.open.filter(region => region.volume >= (old self).settings.min_volume)
+  claim result.1.slices == (old self).totals.slices
+  claim result.1.specks.regions
+    == (old self).totals.specks.regions + (old self).regions.open.size - result.0.size
 
   var totals = @totals
   pieces = discard_specks(@regions.finish(), @settings.min_volume, edit totals)
