@@ -1,4 +1,5 @@
 // One scan of one block: it picks out the bone, tells pieces from specks, and keeps count.
+import ./block { Division, Step, cells_of }
 import ./grid { Grid }
 import ./piece { Piece, total_volume }
 import ./regions { Regions, Slice }
@@ -36,9 +37,13 @@ pub type Scan {
   pub readonly totals: Totals,
   regions: Regions,
   tops: List<u32>,
-  // Every slice so far. The server doesn't keep these: they're only for claims to speak of.
+  // The server doesn't keep the rest. They're only for claims to speak of the whole scan so far.
   pub readonly slices: ProofOnly<List<List<Density>>> = proof_only([]),
+  pub readonly division: ProofOnly<Division> = proof_only(Division {}),
 }
+  // The regions that have ended and those that are open are the right ones for all the slices.
+  claim @division.is_right_for(cells_of(@slices, @settings))
+  claim @division.ends_with(@regions)
   claim @totals.slices == @slices.size
   claim @regions.grid == @settings.grid and @tops.size == @settings.grid.cell_count()
   // Depths are measured from the first cell in each column that isn't air.
@@ -104,11 +109,16 @@ pub fn Scan.add_slice(edit self, densities: [Density]) -> List<Piece> fails TooM
     surface.one_more_slice(@slices, densities, cell, @settings.max_air)
   }
 
-  @slices = proof_only(@slices + [densities])
-
   bone = @settings.bone
   is_bone = densities.map(density => bone.low <= density <= bone.high)
-  ended = @regions.add_slice(Slice { z, is_bone, tops: @tops })
+  slice = Slice { z, is_bone, tops: @tops }
+  ended = @regions.add_slice(slice)
+
+  spec step = Step { before: old @regions, slice, after: @regions }
+  proof block.adding_a_slice(@division, @slices, densities, @settings, step)
+  @division = proof_only(@division.after(step))
+  @slices = proof_only(@slices + [densities])
+
   @totals.slices += 1
   @totals.bone_cells += is_bone.count(is_so => is_so)
   discard_specks(ended, @settings.min_volume, edit @totals)

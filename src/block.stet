@@ -1,0 +1,82 @@
+// What it means to find the right regions in a whole block. It's all for claims, and none of it
+// runs.
+part proofs/block
+
+import ./grid { Grid, are_neighbors }
+import ./piece { Piece, is_made_of }
+import ./regions { Label, Regions, Slice, is_continued, is_label, not_continued, runs_into }
+import ./scan { Density, Settings }
+import ./surface
+
+// ## A block's cells
+
+pub spec data Cell { x: Int, y: Int, z: Int, depth: Int, is_bone: Bool }
+
+// All of a block's cells, in the order that they were sent.
+pub spec fn cells_of(slices: [List<Density>], settings: Settings) -> [Cell] {
+  if slices.is_empty() { return [] }
+  cells_of(slices[..slices.size - 1], settings) + cells_of_last(slices, settings)
+}
+
+spec fn cells_of_last(slices: [List<Density>], settings: Settings) -> [Cell] {
+  z = slices.size - 1
+  densities = slices.last() else []
+  range_list(0, settings.grid.cell_count()).map(at => Cell {
+    x: at % settings.grid.width,
+    y: at / settings.grid.width,
+    z,
+    depth: z - surface.top_of(slices, at, settings.max_air),
+    is_bone: densities.get(at) is some(density)
+      and settings.bone.low <= density <= settings.bone.high,
+  })
+}
+
+spec fn share_a_face(a: Cell, b: Cell) -> Bool {
+  opaque
+  (a.x - b.x).abs() + (a.y - b.y).abs() + (a.z - b.z).abs() == 1
+}
+
+spec fn touch(a: Cell, b: Cell) -> Bool { a.is_bone and b.is_bone and share_a_face(a, b) }
+
+// ## Its regions
+
+// A block's bone, divided into regions. Each cell's owner is the position of its region in
+// `regions()`, or else `no_region`.
+pub spec data Division { owners: List<Int> = [], ended: List<Piece> = [], open: List<Piece> = [] }
+
+const no_region = -1
+
+pub spec fn Division.regions(self) -> [Piece] { @ended + @open }
+
+pub spec fn Division.is_right_for(self, cells: [Cell]) -> Bool {
+  opaque
+  @owns_just_the_bone(cells) and @joins_what_touches(cells)
+}
+
+// Each bone cell is in one region, and no other cell is in any.
+spec fn Division.owns_just_the_bone(self, cells: [Cell]) -> Bool {
+  @owners.size == cells.size and every at, owner in @owners {
+    if cells[at].is_bone { 0 <= owner < @regions().size } else { owner == no_region }
+  }
+}
+
+spec fn Division.joins_what_touches(self, cells: [Cell]) -> Bool {
+  @owners.size == cells.size and every a in 0..cells.size {
+    every b in 0..a {
+      if touch(cells[a], cells[b]) { @owners[a] == @owners[b] }
+    }
+  }
+}
+
+// The bone in the latest slice belongs to the open regions, just as its labels say.
+pub spec fn Division.ends_with(self, regions: Regions) -> Bool {
+  opaque
+  start = @owners.size - regions.labels.size
+  @open == regions.open and every at, label in regions.labels {
+    (@owners.get(start + at) else no_region) == owner_of(label, @ended.size)
+  }
+}
+
+spec fn owner_of(label: Label?, ended_count: Int) -> Int {
+  if label is some(number) { ended_count + number } else { no_region }
+}

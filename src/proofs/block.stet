@@ -1,0 +1,222 @@
+// Why a division that's right for a block is still right after one more slice.
+part of block
+
+// One call of `Regions.add_slice`.
+pub spec data Step { before: Regions, slice: Slice, after: Regions }
+
+// ## How the regions are renumbered
+
+// The labels of the regions that end.
+spec fn Step.ending(self) -> [Int] {
+  range_list(0, @before.open.size)
+    .filter(label => not is_continued(label, @before.labels, @slice.is_bone))
+}
+
+// Where a region is in the next division. One that's continued goes to the region below it.
+spec fn Step.moved(self, owner: Int, ended_count: Int) -> Int {
+  opaque
+  if owner < ended_count { return owner }
+  upper = owner - ended_count
+  if @ending().find(upper) is some(place) { return ended_count + place }
+  lower = range_list(0, @after.open.size)
+    .find_where(lower => runs_into(upper, lower, @before.labels, @after.labels))
+  ended_count + @ending().size + (lower else 0)
+}
+
+pub spec fn Division.after(self, step: Step) -> Division {
+  opaque
+  ended = @ended + not_continued(step.before.open, step.before.labels, step.slice.is_bone)
+  owners = @owners.map(owner => step.moved(owner, @ended.size))
+    + step.after.labels.map(label => owner_of(label, ended.size))
+  Division { owners, ended, open: step.after.open }
+}
+
+spec fn Step.is_valid(self) -> Bool { @after.follows(@before, @slice) }
+
+proof fn ending_labels(step: Step) {
+  spec ending = step.ending()
+  claim every label in ending {
+    0 <= label < step.before.open.size
+      and not is_continued(label, step.before.labels, step.slice.is_bone)
+  }
+
+  claim every label in 0..step.before.open.size {
+    ending.has(label) or is_continued(label, step.before.labels, step.slice.is_bone)
+  }
+
+  claim every a in 0..ending.size {
+    every b in 0..a { ending[b] < ending[a] }
+  }
+}
+
+// A region that's continued runs into just one.
+proof fn runs_into_one(step: Step, upper: Int) {
+  require step.is_valid()
+
+  spec above = step.before.labels
+  spec labels = step.after.labels
+  claim is_continued(upper, above, step.slice.is_bone)
+    == any lower in 0..step.after.open.size { runs_into(upper, lower, above, labels) }
+  claim every a in 0..step.after.open.size {
+    every b in 0..a {
+      not (runs_into(upper, a, above, labels) and runs_into(upper, b, above, labels))
+    }
+  }
+
+  prove every cell, label in labels {
+    if is_label(above[cell], upper) and label is some(lower) {
+      runs_into(upper, lower, above, labels)
+    }
+  }
+}
+
+// An open region either ends by itself, or goes to the one region that it runs into.
+proof fn where_it_moves(step: Step, upper: Int, ended_count: Int) {
+  require step.is_valid(), 0 <= upper < step.before.open.size
+
+  spec place = step.moved(ended_count + upper, ended_count) - ended_count
+  spec ending = step.ending()
+  claim 0 <= place < ending.size + step.after.open.size
+  claim every at in 0..ending.size { (place == at) == (ending[at] == upper) }
+  claim every lower in 0..step.after.open.size {
+    (place == ending.size + lower) == runs_into(upper, lower, step.before.labels, step.after.labels)
+  }
+
+  ending_labels(step)
+  runs_into_one(step, upper)
+}
+
+// ## How a slice lies on the block
+
+// Each of `fresh` touches just its neighbors, and the cell of the last slice that's above it.
+spec fn lies_on(fresh: [Cell], cells: [Cell], width: grid.Side) -> Bool {
+  every at, cell in fresh {
+    (every other in 0..at {
+      share_a_face(cell, fresh[other]) == are_neighbors(at, other, width)
+    })
+      and every other, earlier in cells {
+        share_a_face(cell, earlier) == (other == cells.size - fresh.size + at)
+      }
+  }
+}
+
+proof fn cells_are_in_order(slices: [List<Density>], settings: Settings) {
+  claim every cell in cells_of(slices, settings) { cell.z < slices.size }
+}
+
+proof fn same_column(a: Int, b: Int, width: grid.Side) {
+  require a >= 0, b >= 0
+  claim (a % width == b % width and a / width == b / width) == (a == b)
+}
+
+proof fn next_slice_lies_on(slices: [List<Density>], densities: [Density], settings: Settings) {
+  spec fresh = cells_of_last(slices + [densities], settings)
+  spec cells = cells_of(slices, settings)
+  claim lies_on(fresh, cells, settings.grid.width)
+
+  prove every at, cell in fresh {
+    every other in 0..at {
+      share_a_face(cell, fresh[other]) == are_neighbors(at, other, settings.grid.width)
+    }
+  }
+
+  if not slices.is_empty() {
+    higher = cells_of(slices[..slices.size - 1], settings)
+    cells_are_in_order(slices[..slices.size - 1], settings)
+    prove every at, cell in fresh {
+      every other, earlier in cells {
+        share_a_face(cell, earlier) == (other == cells.size - fresh.size + at)
+      }
+    } by {
+      if other >= higher.size { same_column(at, other - higher.size, settings.grid.width) }
+    }
+  }
+}
+
+// ## One more slice
+
+// What each lemma below starts from. `fresh` is the new slice's cells.
+spec fn can_take(division: Division, cells: [Cell], step: Step, fresh: [Cell]) -> Bool {
+  division.is_right_for(cells)
+    and division.ends_with(step.before)
+    and step.is_valid()
+    and lies_on(fresh, cells, step.after.grid.width)
+    and fresh.size == step.slice.is_bone.size
+    and every at, cell in fresh { cell.is_bone == step.slice.is_bone[at] }
+}
+
+proof fn next_owners(division: Division, step: Step) {
+  spec next = division.after(step)
+  claim next.ended.size == division.ended.size + step.ending().size
+  claim next.open == step.after.open
+  claim next.owners.size == division.owners.size + step.after.labels.size
+  claim every at, owner in division.owners {
+    next.owners[at] == step.moved(owner, division.ended.size)
+  }
+
+  claim every at in division.owners.size..next.owners.size {
+    next.owners[at] == owner_of(step.after.labels[at - division.owners.size], next.ended.size)
+  }
+}
+
+proof fn still_owns_just_the_bone(division: Division, cells: [Cell], step: Step, fresh: [Cell]) {
+  require can_take(division, cells, step, fresh)
+  claim division.after(step).owns_just_the_bone(cells + fresh)
+
+  next_owners(division, step)
+  count = division.ended.size
+  prove every owner in count..division.regions().size {
+    0 <= step.moved(owner, count) < division.after(step).regions().size
+  } by {
+    where_it_moves(step, owner - count, count)
+  }
+}
+
+proof fn still_joins_what_touches(division: Division, cells: [Cell], step: Step, fresh: [Cell]) {
+  require can_take(division, cells, step, fresh)
+  claim division.after(step).joins_what_touches(cells + fresh)
+
+  next_owners(division, step)
+  next = division.after(step)
+  all = cells + fresh
+  prove every a in 0..all.size {
+    every b in 0..a {
+      if touch(all[a], all[b]) { next.owners[a] == next.owners[b] }
+    }
+  } by {
+    if b < cells.size <= a {
+      prove b == a - fresh.size
+      prove step.before.labels[a - cells.size] is not none
+      if step.before.labels[a - cells.size] is some(upper) {
+        where_it_moves(step, upper, division.ended.size)
+      }
+    }
+  }
+}
+
+pub proof fn adding_a_slice(
+  division: Division,
+  slices: [List<Density>],
+  densities: [Density],
+  settings: Settings,
+  step: Step,
+) {
+  require division.is_right_for(cells_of(slices, settings)), division.ends_with(step.before)
+  require step.after.follows(step.before, step.slice), step.after.grid == settings.grid
+  require step.slice.is_bone
+    == densities.map(density => settings.bone.low <= density <= settings.bone.high)
+
+  spec next = division.after(step)
+  claim next.is_right_for(cells_of(slices + [densities], settings))
+  claim next.ends_with(step.after)
+  claim next.ended
+    == division.ended + not_continued(step.before.open, step.before.labels, step.slice.is_bone)
+
+  cells = cells_of(slices, settings)
+  fresh = cells_of_last(slices + [densities], settings)
+  prove cells_of(slices + [densities], settings) == cells + fresh
+  next_slice_lies_on(slices, densities, settings)
+  next_owners(division, step)
+  still_owns_just_the_bone(division, cells, step, fresh)
+  still_joins_what_touches(division, cells, step, fresh)
+}
