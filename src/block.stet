@@ -4,7 +4,9 @@ part proofs/block
 
 import ./grid { Grid, are_neighbors }
 import ./piece { Piece, is_made_of }
-import ./regions { Label, Regions, Slice, is_continued, is_label, not_continued, runs_into }
+import ./regions {
+  Label, Regions, Selection, Slice, is_continued, is_label, not_continued, runs_into,
+}
 import ./scan { Density, Settings }
 import ./surface
 
@@ -50,7 +52,7 @@ pub spec fn Division.regions(self) -> [Piece] { @ended + @open }
 
 pub spec fn Division.is_right_for(self, cells: [Cell]) -> Bool {
   opaque
-  @owns_just_the_bone(cells) and @joins_what_touches(cells)
+  @owns_just_the_bone(cells) and @joins_what_touches(cells) and @spans_no_gap(cells)
 }
 
 // Each bone cell is in one region, and no other cell is in any.
@@ -64,6 +66,32 @@ spec fn Division.joins_what_touches(self, cells: [Cell]) -> Bool {
   @owners.size == cells.size and every a in 0..cells.size {
     every b in 0..a {
       if touch(cells[a], cells[b]) { @owners[a] == @owners[b] }
+    }
+  }
+}
+
+// However the cells are cut in two, if no bone touches across the cut, no region lies across it.
+spec fn Division.spans_no_gap(self, cells: [Cell]) -> Bool {
+  every cut: Cut {
+    if cut.misses_the_bone(cells) { cut.splits_no_region(@owners) }
+  }
+}
+
+// The positions of the cells that are on one side.
+spec data Cut { side: SpecSet<Int> }
+
+spec fn Cut.misses_the_bone(self, cells: [Cell]) -> Bool {
+  every a in 0..cells.size {
+    every b in 0..a {
+      if touch(cells[a], cells[b]) { @side.has(a) == @side.has(b) }
+    }
+  }
+}
+
+spec fn Cut.splits_no_region(self, owners: [Int]) -> Bool {
+  every a in 0..owners.size {
+    every b in 0..a {
+      if owners[a] == owners[b] and owners[a] != no_region { @side.has(a) == @side.has(b) }
     }
   }
 }

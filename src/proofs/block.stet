@@ -194,6 +194,149 @@ proof fn still_joins_what_touches(division: Division, cells: [Cell], step: Step,
   }
 }
 
+// The same cut, as the step sees it: the new cells and the open regions that are on its side.
+spec fn Cut.selection(self, division: Division, cell_count: Size) -> Selection {
+  opaque
+
+  claim every at in 0..cell_count { result.cells.has(at) == @side.has(division.owners.size + at) }
+  claim every label in 0..cell_count {
+    result.labels.has(label) == @has_region(division.ended.size + label, division.owners)
+  }
+
+  Selection {
+    cells: SpecSet.of(range_list(0, cell_count)).filter(at => @side.has(division.owners.size + at)),
+    labels: SpecSet.of(range_list(0, cell_count))
+      .filter(label => @has_region(division.ended.size + label, division.owners)),
+  }
+}
+
+spec fn Cut.has_region(self, owner: Int, owners: [Int]) -> Bool {
+  any at in 0..owners.size { owners[at] == owner and @side.has(at) }
+}
+
+// An old cell is on the same side as any new one that its region runs into.
+proof fn cut_passes_between_slices(
+  cut: Cut,
+  division: Division,
+  cells: [Cell],
+  step: Step,
+  fresh: [Cell],
+) {
+  require can_take(division, cells, step, fresh), cut.misses_the_bone(cells + fresh)
+  claim cut.splits_no_region(division.owners)
+  claim every at in 0..fresh.size {
+    every earlier, owner in division.owners {
+      if fresh[at].is_bone and is_label(step.before.labels[at], owner - division.ended.size) {
+        cut.side.has(earlier) == cut.side.has(cells.size + at)
+      }
+    }
+  }
+
+  prove cut.misses_the_bone(cells)
+  prove cut.splits_no_region(division.owners)
+  prove every at in 0..fresh.size {
+    if fresh[at].is_bone and step.before.labels[at] is some(upper) {
+      above = cells.size - fresh.size + at
+      above >= 0
+        and division.owners[above] == division.ended.size + upper
+        and cut.side.has(above) == cut.side.has(cells.size + at)
+    }
+  } by {
+    above = cells.size - fresh.size + at
+    prove above >= 0 and touch((cells + fresh)[cells.size + at], (cells + fresh)[above])
+  }
+}
+
+proof fn cut_splits_no_new_label(
+  cut: Cut,
+  division: Division,
+  cells: [Cell],
+  step: Step,
+  fresh: [Cell],
+) {
+  require can_take(division, cells, step, fresh), cut.misses_the_bone(cells + fresh)
+  claim every a in 0..fresh.size {
+    every b in 0..fresh.size {
+      if step.after.labels[a] is not none and step.after.labels[a] == step.after.labels[b] {
+        cut.side.has(cells.size + a) == cut.side.has(cells.size + b)
+      }
+    }
+  }
+
+  cut_passes_between_slices(cut, division, cells, step, fresh)
+  selection = cut.selection(division, grid.max_side * grid.max_side)
+  prove every a in 0..fresh.size {
+    every b in 0..a {
+      if touch(fresh[a], fresh[b]) { selection.cells.has(a) == selection.cells.has(b) }
+    }
+  } by {
+    prove touch((cells + fresh)[cells.size + a], (cells + fresh)[cells.size + b])
+  }
+
+  prove every at in 0..fresh.size {
+    if fresh[at].is_bone and step.before.labels[at] is some(upper) {
+      selection.cells.has(at) == selection.labels.has(Int(upper))
+    }
+  } by {
+    prove division.owners.get(cells.size - fresh.size + at)
+      == owner_of(step.before.labels[at], division.ended.size)
+  }
+
+  prove selection.is_separate(step.before.labels, step.slice.is_bone, step.after.grid.width)
+  prove selection.splits_no_piece(step.after.labels)
+}
+
+// Two cells that the next division puts in one region are on the same side.
+proof fn cut_splits_no_pair(
+  cut: Cut,
+  division: Division,
+  cells: [Cell],
+  step: Step,
+  fresh: [Cell],
+  a: Int,
+  b: Int,
+) {
+  require can_take(division, cells, step, fresh), cut.misses_the_bone(cells + fresh)
+
+  spec owners = division.after(step).owners
+
+  require 0 <= b < a < owners.size, owners[a] == owners[b], owners[a] != no_region
+
+  claim cut.side.has(a) == cut.side.has(b)
+
+  next_owners(division, step)
+  cut_passes_between_slices(cut, division, cells, step, fresh)
+  cut_splits_no_new_label(cut, division, cells, step, fresh)
+  count = division.ended.size
+  prove division.owns_just_the_bone(cells)
+  prove every owner in no_region..count { step.moved(owner, count) == owner }
+  if a < cells.size and division.owners[a] >= count {
+    where_it_moves(step, division.owners[a] - count, count)
+  }
+
+  if b < cells.size and division.owners[b] >= count {
+    where_it_moves(step, division.owners[b] - count, count)
+  }
+}
+
+proof fn still_spans_no_gap(division: Division, cells: [Cell], step: Step, fresh: [Cell]) {
+  require can_take(division, cells, step, fresh)
+  claim division.after(step).spans_no_gap(cells + fresh)
+
+  owners = division.after(step).owners
+  prove every cut: Cut {
+    if cut.misses_the_bone(cells + fresh) { cut.splits_no_region(owners) }
+  } by {
+    prove every a in 0..owners.size {
+      every b in 0..a {
+        if owners[a] == owners[b] and owners[a] != no_region { cut.side.has(a) == cut.side.has(b) }
+      }
+    } by {
+      cut_splits_no_pair(cut, division, cells, step, fresh, a, b)
+    }
+  }
+}
+
 pub proof fn adding_a_slice(
   division: Division,
   slices: [List<Density>],
@@ -219,4 +362,5 @@ pub proof fn adding_a_slice(
   next_owners(division, step)
   still_owns_just_the_bone(division, cells, step, fresh)
   still_joins_what_touches(division, cells, step, fresh)
+  still_spans_no_gap(division, cells, step, fresh)
 }
