@@ -3,7 +3,7 @@
 part proofs/block
 
 import ./grid { Grid, are_neighbors }
-import ./piece { Piece, is_made_of }
+import ./piece { Piece, is_made_of, parts_of }
 import ./regions {
   Label, Regions, Selection, Slice, is_continued, is_label, not_continued, runs_into,
 }
@@ -52,7 +52,10 @@ pub spec fn Division.regions(self) -> [Piece] { @ended + @open }
 
 pub spec fn Division.is_right_for(self, cells: [Cell]) -> Bool {
   opaque
-  @owns_just_the_bone(cells) and @joins_what_touches(cells) and @spans_no_gap(cells)
+  @owns_just_the_bone(cells)
+    and @joins_what_touches(cells)
+    and @spans_no_gap(cells)
+    and @measures_its_cells(cells)
 }
 
 // Each bone cell is in one region, and no other cell is in any.
@@ -94,6 +97,20 @@ spec fn Cut.splits_no_region(self, owners: [Int]) -> Bool {
       if owners[a] == owners[b] and owners[a] != no_region { @side.has(a) == @side.has(b) }
     }
   }
+}
+
+// Each region has just the measurements of its cells, and so has at least one.
+spec fn Division.measures_its_cells(self, cells: [Cell]) -> Bool {
+  every owner, region in @regions() {
+    is_made_of(region, parts_of(owner, @owners, measures(cells)))
+  }
+}
+
+spec fn measures(cells: [Cell]) -> [Piece] { cells.map(cell => cell.measure()) }
+
+// A spec needs a value for every input. No bone cell of a scan takes a default.
+spec fn Cell.measure(self) -> Piece {
+  Piece.of_cell(u32.of(@x) else 0, u32.of(@y) else 0, u32.of(@z) else 0, u32.of(@depth) else 0)
 }
 
 // The bone in the latest slice belongs to the open regions, just as its labels say.

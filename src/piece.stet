@@ -23,6 +23,14 @@ pub spec fn is_made_of(whole: Piece, parts: [Piece]) -> Bool {
     and (any part in parts { whole.depth == part.depth })
 }
 
+// The `parts` that belong to `owner`, given a list of each one's owner.
+pub spec fn parts_of(owner: Int, owners: [Int], parts: [Piece]) -> [Piece] {
+  if parts.is_empty() { return [] }
+  last = parts.size - 1
+  before = parts_of(owner, owners, parts[..last])
+  if owners.get(last) is some(found) and found == owner { before + [parts[last]] } else { before }
+}
+
 spec fn spans(whole: Extent, parts: [Extent]) -> Bool {
   opaque
   whole.sum == parts.sum(part => part.sum)

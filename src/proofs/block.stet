@@ -337,6 +337,178 @@ proof fn still_spans_no_gap(division: Division, cells: [Cell], step: Step, fresh
   }
 }
 
+// Where each of a division's regions moves.
+spec fn Step.moves(self, division: Division) -> [Int] {
+  opaque
+
+  claim result.size == division.regions().size
+  claim every owner, place in result { place == @moved(owner, division.ended.size) }
+
+  range_list(0, division.regions().size).map(owner => @moved(owner, division.ended.size))
+}
+
+proof fn only_part(owner: Int, owners: [Int], parts: [Piece], only: Int) {
+  require parts.size <= owners.size,
+    every at in 0..parts.size { (owners[at] == owner) == (at == only) }
+  claim parts_of(owner, owners, parts) == if 0 <= only < parts.size { [parts[only]] } else { [] }
+}
+
+proof fn parts_above(
+  lower: Int,
+  owner: Int,
+  moves: [Int],
+  ended: [Piece],
+  open: [Piece],
+  step: Step,
+) {
+  require ended.size + open.size <= moves.size, every at in 0..ended.size { moves[at] != owner }
+  require every upper in 0..open.size {
+    (moves[ended.size + upper] == owner)
+      == runs_into(upper, lower, step.before.labels, step.after.labels)
+  }
+
+  decreases open.size
+  claim parts_of(owner, moves, ended + open)
+    == regions.pieces_above(lower, step.after.labels, step.before.labels, open)
+
+  if open.is_empty() {
+    only_part(owner, moves, ended, -1)
+  } else {
+    prove (ended + open)[..ended.size + open.size - 1] == ended + open[..open.size - 1]
+    parts_above(lower, owner, moves, ended, open[..open.size - 1], step)
+  }
+}
+
+// The new cells that belong to a region of the next division.
+spec fn Step.cells_in(self, owner: Int, ended_count: Int) -> [Piece] {
+  regions.cells_with(owner - ended_count, @after.labels, @slice, @after.grid.width)
+}
+
+proof fn no_cells_with(label: Int, labels: [Label?], slice: Slice, width: grid.Side) {
+  require label < 0
+  claim regions.cells_with(label, labels, slice, width) == []
+}
+
+// Each region of the next division is made of its new cells, and the regions that move to it.
+proof fn made_of_what_moves(division: Division, step: Step, owner: Int) {
+  spec next = division.after(step)
+
+  require step.is_valid(), division.open == step.before.open, 0 <= owner < next.regions().size
+
+  claim is_made_of(
+    next.regions()[owner],
+    step.cells_in(owner, next.ended.size)
+      + parts_of(owner, step.moves(division), division.regions()),
+  )
+
+  next_owners(division, step)
+  count = division.ended.size
+  moves = step.moves(division)
+  prove every at in 0..count { moves[at] == at }
+  if owner < next.ended.size {
+    ending_labels(step)
+    source = if owner < count { owner } else { count + step.ending()[owner - count] }
+    prove every at in count..moves.size { (moves[at] == owner) == (at == source) } by {
+      where_it_moves(step, at - count, count)
+    }
+
+    prove next.regions()[owner] == division.regions()[source]
+    only_part(owner, moves, division.regions(), source)
+    no_cells_with(owner - next.ended.size, step.after.labels, step.slice, step.after.grid.width)
+    piece.made_of_itself(next.regions()[owner])
+  } else {
+    lower = owner - next.ended.size
+    prove every upper in 0..division.open.size {
+      (moves[count + upper] == owner)
+        == runs_into(upper, lower, step.before.labels, step.after.labels)
+    } by {
+      where_it_moves(step, upper, count)
+    }
+
+    parts_above(lower, owner, moves, division.ended, division.open, step)
+  }
+}
+
+proof fn parts_after_moving(
+  owner: Int,
+  moves: [Int],
+  owners: [Int],
+  next_owners: [Int],
+  parts: [Piece],
+) {
+  require owner >= 0, parts.size <= owners.size, parts.size <= next_owners.size
+  require every at in 0..parts.size { next_owners[at] == (moves.get(owners[at]) else no_region) }
+  claim parts_of(owner, next_owners, parts) == piece.parts_within(owner, moves, owners, parts)
+}
+
+proof fn parts_in_the_slice(
+  owner: Int,
+  label: Int,
+  owners: [Int],
+  earlier: [Piece],
+  fresh: [Piece],
+  labels: [Label?],
+  step: Step,
+) {
+  require labels.size == fresh.size, earlier.size + fresh.size <= owners.size
+  require every at, part in fresh {
+    (owners[earlier.size + at] == owner) == is_label(labels[at], label)
+      and part == step.slice.measure(at, step.after.grid.width)
+  }
+
+  decreases fresh.size
+  claim parts_of(owner, owners, earlier + fresh)
+    == parts_of(owner, owners, earlier)
+      + regions.cells_with(label, labels, step.slice, step.after.grid.width)
+
+  if not fresh.is_empty() {
+    last = fresh.size - 1
+    prove (earlier + fresh)[..earlier.size + last] == earlier + fresh[..last]
+    parts_in_the_slice(owner, label, owners, earlier, fresh[..last], labels[..last], step)
+  }
+}
+
+proof fn still_measures_a_region(
+  division: Division,
+  cells: [Cell],
+  step: Step,
+  fresh: [Cell],
+  owner: Int,
+) {
+  spec next = division.after(step)
+
+  require can_take(division, cells, step, fresh), 0 <= owner < next.regions().size
+  require every at, cell in fresh {
+    cell.measure() == step.slice.measure(at, step.after.grid.width)
+  }
+
+  claim is_made_of(next.regions()[owner], parts_of(owner, next.owners, measures(cells + fresh)))
+
+  next_owners(division, step)
+  whole = next.regions()[owner]
+  moves = step.moves(division)
+  added = step.cells_in(owner, next.ended.size)
+  earlier = measures(cells)
+  prove division.owns_just_the_bone(cells) and division.measures_its_cells(cells)
+  prove division.open == step.before.open
+  made_of_what_moves(division, step, owner)
+  piece.parts_of_groups(whole, owner, added, moves, division.regions(), division.owners, earlier)
+  prove step.moved(no_region, division.ended.size) == no_region
+  parts_after_moving(owner, moves, division.owners, next.owners, earlier)
+  kept = parts_of(owner, next.owners, earlier)
+  piece.order_is_ignored(whole, added + kept, kept + added)
+  prove measures(cells + fresh) == earlier + measures(fresh)
+  parts_in_the_slice(
+    owner,
+    owner - next.ended.size,
+    next.owners,
+    earlier,
+    measures(fresh),
+    step.after.labels,
+    step,
+  )
+}
+
 pub proof fn adding_a_slice(
   division: Division,
   slices: [List<Density>],
@@ -346,6 +518,8 @@ pub proof fn adding_a_slice(
 ) {
   require division.is_right_for(cells_of(slices, settings)), division.ends_with(step.before)
   require step.after.follows(step.before, step.slice), step.after.grid == settings.grid
+  require step.slice.z == slices.size, step.slice.tops.size == densities.size
+  require surface.is_surface(step.slice.tops, slices + [densities], settings.max_air)
   require step.slice.is_bone
     == densities.map(density => settings.bone.low <= density <= settings.bone.high)
 
@@ -363,4 +537,13 @@ pub proof fn adding_a_slice(
   still_owns_just_the_bone(division, cells, step, fresh)
   still_joins_what_touches(division, cells, step, fresh)
   still_spans_no_gap(division, cells, step, fresh)
+  prove every at, cell in fresh {
+    cell.measure() == step.slice.measure(at, step.after.grid.width)
+  }
+
+  prove every owner, region in next.regions() {
+    is_made_of(region, parts_of(owner, next.owners, measures(cells + fresh)))
+  } by {
+    still_measures_a_region(division, cells, step, fresh, owner)
+  }
 }
