@@ -40,11 +40,17 @@ pub type Scan {
   // The server doesn't keep the rest. They're only for claims to speak of the whole scan so far.
   pub readonly slices: ProofOnly<List<List<Density>>> = proof_only([]),
   pub readonly division: ProofOnly<Division> = proof_only(Division {}),
+  pub readonly reported: ProofOnly<List<Piece>> = proof_only([]),
 }
   // The regions that have ended and those that are open are the right ones for all the slices.
   claim @division.is_right_for(cells_of(@slices, @settings))
   claim @division.ends_with(@regions)
+  // Each region that has ended was reported once, or else counted as a speck.
+  claim sorts_out(@division.ended, @settings.min_volume, @reported, @totals)
+  // No region stays open once a slice has passed it by.
+  claim every region in @regions.open { region.z.high == @slices.size - 1 }
   claim @totals.slices == @slices.size
+  claim @totals.bone_cells == cells_of(@slices, @settings).count(cell => cell.is_bone)
   claim @regions.grid == @settings.grid and @tops.size == @settings.grid.cell_count()
   // Depths are measured from the first cell in each column that isn't air.
   claim surface.is_surface(@tops, @slices, @settings.max_air)
@@ -54,6 +60,16 @@ pub type Scan {
 
 pub data TooManySlices {}
 
+// `pieces` are just the regions that are large enough, and the totals count them and the rest.
+pub spec fn sorts_out(ended: [Piece], min_volume: Int, pieces: [Piece], totals: Totals) -> Bool {
+  specks = ended.filter(region => region.volume < min_volume)
+  pieces == ended.filter(region => region.volume >= min_volume)
+    and totals.pieces.regions == pieces.size
+    and totals.pieces.cells == total_volume(pieces)
+    and totals.specks.regions == specks.size
+    and totals.specks.cells == total_volume(specks)
+}
+
 // The totals for pieces went up by just what was reported.
 pub spec fn counts_report(before: Totals, reported: [Piece], after: Totals) -> Bool {
   after.pieces.regions == before.pieces.regions + reported.size
@@ -61,7 +77,7 @@ pub spec fn counts_report(before: Totals, reported: [Piece], after: Totals) -> B
 }
 
 pub fn Scan.new(settings: Settings) -> Scan {
-  claim result.settings == settings and result.slices.is_empty()
+  claim result.settings == settings and result.slices.is_empty() and result.reported.is_empty()
 
   tops = List.filled(settings.grid.cell_count(), u32(0))
   Scan { settings, totals: Totals {}, regions: Regions.new(settings.grid), tops }
@@ -76,7 +92,15 @@ pub fn Scan.add_slice(edit self, densities: [Density]) -> List<Piece> fails TooM
   claim fails == (old @totals.slices >= max_slices)
   claim if fails { identical(self, old self) }
   claim @settings == old @settings
-  claim if succeeds { @slices == old @slices + [densities] }
+  claim if succeeds {
+    @slices == old @slices + [densities] and @reported == old @reported + result
+  }
+
+  // A piece is reported by the slice right after its last one.
+  claim if succeeds {
+    every piece in result { piece.z.high == old @totals.slices - 1 }
+  }
+
   claim if succeeds {
     @totals.bone_cells
       == old @totals.bone_cells
@@ -116,25 +140,38 @@ pub fn Scan.add_slice(edit self, densities: [Density]) -> List<Piece> fails TooM
 
   spec step = Step { before: old @regions, slice, after: @regions }
   proof block.adding_a_slice(@division, @slices, densities, @settings, step)
+  proof block.open_regions_reach_the_slice(step)
+  proof block.bone_in_one_more_slice(@slices, densities, @settings)
   @division = proof_only(@division.after(step))
   @slices = proof_only(@slices + [densities])
 
   @totals.slices += 1
   @totals.bone_cells += is_bone.count(is_so => is_so)
-  discard_specks(ended, @settings.min_volume, edit @totals)
+  pieces = discard_specks(ended, @settings.min_volume, edit @totals)
+  @reported = proof_only(@reported + pieces)
+  pieces
 }
 
 // Returns the pieces that reach the last slice, and the scan's final totals.
 pub fn Scan.finish(take self) -> (List<Piece>, Totals) {
+  // The scan has reported and counted just the regions of its division, which Scan's first claim
+  // says are the right ones for the whole block.
+  spec whole = old self
+  claim sorts_out(
+    whole.division.regions(),
+    whole.settings.min_volume,
+    whole.reported + result.0,
+    result.1,
+  )
+
   // Every bone cell is counted exactly once, in a piece or among the specks.
   claim result.1.pieces.cells + result.1.specks.cells == result.1.bone_cells
-  claim result.1.bone_cells == (old self).totals.bone_cells
-  claim counts_report((old self).totals, result.0, result.1)
-  claim result.0
-    == (old self).regions.open.filter(region => region.volume >= (old self).settings.min_volume)
-  claim result.1.slices == (old self).totals.slices
+  claim result.1.bone_cells == whole.totals.bone_cells
+  claim counts_report(whole.totals, result.0, result.1)
+  claim result.0 == whole.regions.open.filter(region => region.volume >= whole.settings.min_volume)
+  claim result.1.slices == whole.totals.slices
   claim result.1.specks.regions
-    == (old self).totals.specks.regions + (old self).regions.open.size - result.0.size
+    == whole.totals.specks.regions + whole.regions.open.size - result.0.size
 
   var totals = @totals
   pieces = discard_specks(@regions.finish(), @settings.min_volume, edit totals)
@@ -149,6 +186,9 @@ fn discard_specks(take ended: List<Piece>, min_volume: Int, edit totals: Totals)
     == old totals.specks.regions + (old ended).count(region => region.volume < min_volume)
   claim totals.pieces.cells + totals.specks.cells
     == old totals.pieces.cells + old totals.specks.cells + total_volume(old ended)
+  claim totals.specks.cells
+    == old totals.specks.cells
+      + total_volume((old ended).filter(region => region.volume < min_volume))
   claim totals.bone_cells == old totals.bone_cells and totals.slices == old totals.slices
 
   for region in ended {

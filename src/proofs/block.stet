@@ -547,3 +547,54 @@ pub proof fn adding_a_slice(
     still_measures_a_region(division, cells, step, fresh, owner)
   }
 }
+
+// ## Counting and timing
+
+pub proof fn bone_in_one_more_slice(
+  slices: [List<Density>],
+  densities: [Density],
+  settings: Settings,
+) {
+  require densities.size == settings.grid.cell_count()
+  claim cells_of(slices + [densities], settings).count(cell => cell.is_bone)
+    == cells_of(slices, settings).count(cell => cell.is_bone)
+      + densities.count(density => settings.bone.low <= density <= settings.bone.high)
+
+  fresh = cells_of_last(slices + [densities], settings)
+  prove cells_of(slices + [densities], settings) == cells_of(slices, settings) + fresh
+  prove every done in 0..densities.size + 1 {
+    fresh[..done].count(cell => cell.is_bone)
+      == densities[..done].count(density => settings.bone.low <= density <= settings.bone.high)
+  }
+}
+
+proof fn new_cells_are_level(label: Int, labels: [Label?], slice: Slice, width: grid.Side) {
+  spec cells = regions.cells_with(label, labels, slice, width)
+  claim every cell in cells { cell.z.high == slice.z }
+  claim if cells.is_empty() {
+    every found in labels { not is_label(found, label) }
+  }
+}
+
+proof fn pieces_above_run_in(label: Int, labels: [Label?], above: [Label?], earlier: [Piece]) {
+  spec pieces = regions.pieces_above(label, labels, above, earlier)
+  claim every piece in pieces { earlier.has(piece) }
+  claim pieces.is_empty() or any found in labels { is_label(found, label) }
+}
+
+pub proof fn open_regions_reach_the_slice(step: Step) {
+  require step.after.follows(step.before, step.slice)
+  require every region in step.before.open { region.z.high <= step.slice.z }
+  claim every region in step.after.open { region.z.high == step.slice.z }
+
+  prove every label, region in step.after.open { region.z.high == step.slice.z } by {
+    new_cells_are_level(label, step.after.labels, step.slice, step.after.grid.width)
+    pieces_above_run_in(label, step.after.labels, step.before.labels, step.before.open)
+    piece.reaches_as_far_as_its_parts(
+      region,
+      regions.cells_with(label, step.after.labels, step.slice, step.after.grid.width),
+      regions.pieces_above(label, step.after.labels, step.before.labels, step.before.open),
+      step.slice.z,
+    )
+  }
+}

@@ -22,6 +22,12 @@ proof fn spans_of_a_span(whole: Extent, part: Extent, inner: [Extent], others: [
   claim spans(whole, inner + others)
 }
 
+pub proof fn reaches_as_far_as_its_parts(whole: Piece, level: [Piece], higher: [Piece], z: Int) {
+  require is_made_of(whole, level + higher), higher.is_empty() or not level.is_empty()
+  require every part in level { part.z.high == z }, every part in higher { part.z.high <= z }
+  claim whole.z.high == z
+}
+
 pub proof fn order_is_ignored(whole: Piece, a: [Piece], b: [Piece]) {
   require is_made_of(whole, a), is_permutation(a, b)
   claim is_made_of(whole, b)
