@@ -108,7 +108,7 @@ spec fn Division.measures_its_cells(self, cells: [Cell]) -> Bool {
 
 spec fn measures(cells: [Cell]) -> [Piece] { cells.map(cell => cell.measure()) }
 
-// A spec needs a value for every input. No bone cell of a scan takes a default.
+// A spec needs a value for every input. `bone_fits_its_measure` shows that bone takes no default.
 spec fn Cell.measure(self) -> Piece {
   Piece.of_cell(u32.of(@x) else 0, u32.of(@y) else 0, u32.of(@z) else 0, u32.of(@depth) else 0)
 }
@@ -124,4 +124,45 @@ pub spec fn Division.ends_with(self, regions: Regions) -> Bool {
 
 spec fn owner_of(label: Label?, ended_count: Int) -> Int {
   if label is some(number) { ended_count + number } else { no_region }
+}
+
+// ## What a preparator can rely on
+
+// She can dig a region's `depth` straight down from the surface, anywhere, and not reach its bone.
+pub proof fn digging_to_its_depth_is_safe(
+  division: Division,
+  slices: [List<Density>],
+  settings: Settings,
+  at: Int,
+) {
+  spec cells = cells_of(slices, settings)
+
+  require division.is_right_for(cells), 0 <= at < cells.size, cells[at].is_bone
+
+  spec bone = cells[at]
+  spec column = bone.y * settings.grid.width + bone.x
+  claim division.regions().get(division.owners[at]) is some(region) and any z in 0..slices.size {
+    not surface.is_air(slices, z, column, settings.max_air) and z + region.depth <= bone.z
+  }
+
+  bone_is_below_the_surface(slices, settings)
+  prove not surface.is_air(slices, bone.z - bone.depth, column, settings.max_air)
+  prove division.owns_just_the_bone(cells) and division.measures_its_cells(cells)
+  piece.no_part_is_shallower(
+    division.regions()[division.owners[at]],
+    division.owners,
+    measures(cells),
+    at,
+  )
+}
+
+pub proof fn bone_fits_its_measure(slices: [List<Density>], settings: Settings) {
+  require slices.size <= scan.max_slices
+  claim every cell in cells_of(slices, settings) {
+    Piece { x, y, z, depth, .. } = cell.measure()
+    not cell.is_bone
+      or (x.low == cell.x and y.low == cell.y and z.low == cell.z and depth == cell.depth)
+  }
+
+  bone_is_below_the_surface(slices, settings)
 }

@@ -598,3 +598,32 @@ pub proof fn open_regions_reach_the_slice(step: Step) {
     )
   }
 }
+
+// ## Depth
+
+proof fn bone_is_below_the_surface(slices: [List<Density>], settings: Settings) {
+  spec width = settings.grid.width
+  claim every cell in cells_of(slices, settings) {
+    0 <= cell.x < width and 0 <= cell.y < settings.grid.height and 0 <= cell.z < slices.size
+  }
+
+  claim every cell in cells_of(slices, settings) {
+    if cell.is_bone {
+      0 <= cell.depth <= cell.z
+        and not surface.is_air(
+          slices,
+          cell.z - cell.depth,
+          cell.y * width + cell.x,
+          settings.max_air,
+        )
+    }
+  }
+
+  if slices.is_empty() { return }
+  z = slices.size - 1
+  bone_is_below_the_surface(slices[..z], settings)
+  prove every at, cell in cells_of_last(slices, settings) {
+    cell.y * width + cell.x == at
+      and not (cell.is_bone and surface.is_air(slices, z, at, settings.max_air))
+  }
+}

@@ -28,6 +28,19 @@ pub proof fn reaches_as_far_as_its_parts(whole: Piece, level: [Piece], higher: [
   claim whole.z.high == z
 }
 
+pub proof fn no_part_is_shallower(whole: Piece, owners: [Int], parts: [Piece], at: Int) {
+  require 0 <= at < parts.size <= owners.size,
+    is_made_of(whole, parts_of(owners[at], owners, parts))
+  claim whole.depth <= parts[at].depth
+
+  owner_has_its_part(owners, parts, at)
+}
+
+proof fn owner_has_its_part(owners: [Int], parts: [Piece], at: Int) {
+  require 0 <= at < parts.size <= owners.size
+  claim parts_of(owners[at], owners, parts).has(parts[at])
+}
+
 pub proof fn order_is_ignored(whole: Piece, a: [Piece], b: [Piece]) {
   require is_made_of(whole, a), is_permutation(a, b)
   claim is_made_of(whole, b)
