@@ -67,12 +67,22 @@ pub fn Piece.joined(self, other: Piece) -> Piece {
 
 // The mean position of the cells. In a curved piece, it may lie outside the bone.
 pub fn Piece.center(self) -> [Coordinate; 3] {
+  claim is_mean(result[0], @x.sum, @volume)
+  claim is_mean(result[1], @y.sum, @volume)
+  claim is_mean(result[2], @z.sum, @volume)
+
   [mean(@x.sum, @volume), mean(@y.sum, @volume), mean(@z.sum, @volume)]
+}
+
+// It's the nearest hundredth to the exact mean, or the higher of two that are as near.
+pub spec fn is_mean(mean: Coordinate, sum: Int, count: Int) -> Bool {
+  sum < 0 or count <= 0 or -count < 2 * mean.units * count - 200 * sum <= count
 }
 
 fn mean(sum: Int, count: Int) -> Coordinate {
   // It's within half a hundredth of the exact mean.
   claim if count > 0 { (200 * sum - 2 * result.units * count).abs() <= count }
+  claim is_mean(result, sum, count)
 
   Coordinate.from_ratio(sum, count, :half_up) else panic("a piece has at least one cell")
 }

@@ -15,6 +15,14 @@ test "a center is rounded to hundredths, with halves going up" {
   expect mean(1, 201).text() == "0.00"
 }
 
+test "the center of the largest piece that a scan can have doesn't overflow" {
+  volume = 4096 * 4096 * 500_000
+  side = Extent { low: 0, high: 4095, sum: volume / 2 * 4095 }
+  z = Extent { low: 0, high: 499_999, sum: volume / 2 * 499_999 }
+  expect Piece { volume, x: side, y: side, z, depth: 0 }.center()[..].map(mean => mean.text())
+    == ["2047.50", "2047.50", "249999.50"]
+}
+
 test "the order of joining doesn't matter" (cells: [(u32, u32, u32, u32); 3]) {
   [a, b, c] =
     cells[..].map(((x, y, z, depth)) => Piece.of_cell(x, y, z, depth)) else panic("there are three")

@@ -21,6 +21,10 @@ fn busy() -> Refusal {
 }
 
 pub fn handle_connection(edit connection: Connection) {
+  // There's no way around the claims of `run_scan` and `send_pieces`.
+  claim never uses send_pieces except [run_scan]
+  claim never uses protocol.piece_line except [send_pieces]
+
   // A refusal closes the connection, since what follows may be the rest of a slice.
   serve_scans(edit connection) catch Refusal(refusal) {
     connection.send(protocol.refusal_line(refusal))
@@ -45,6 +49,16 @@ fn serve_scans(edit connection: Connection) {
 
 // If the scan is broken off, its open pieces are dropped, since they might have gone on growing.
 fn run_scan(edit connection: Connection, settings: Settings, format: Format) {
+  // Only the client's `end` reports the pieces that are still open.
+  claim before Scan.finish(_) { last read_command returned :end }
+  claim before send_pieces(_, pieces, _) {
+    last Scan.add_slice returned pieces
+      or (last Scan.finish returned finished and finished.0 == pieces)
+  }
+
+  // A slice is only added once all of it has arrived.
+  claim before Scan.add_slice(_, densities) { last read_slice returned densities }
+
   var scan = Scan.new(settings)
   connection.send("ready\n")
   loop {
@@ -73,6 +87,10 @@ fn answer_slice(edit connection: Connection, edit scan: Scan, format: Format) {
 
 // `totals` already counts these pieces, so the last of them gets that count as its id.
 fn send_pieces(edit connection: Connection, pieces: [Piece], totals: Totals) {
+  // Each is described once, in order.
+  claim before protocol.piece_line(_, piece) { pieces.get(protocol.piece_line.calls.size) == piece }
+  claim if succeeds { protocol.piece_line.calls.size == pieces.size }
+
   first_id = totals.pieces.regions - pieces.size + 1
   for at, piece in pieces {
     connection.send(protocol.piece_line(first_id + at, piece))
