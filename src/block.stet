@@ -146,8 +146,6 @@ pub proof fn digging_to_its_depth_is_safe(
   }
 
   bone_is_below_the_surface(slices, settings)
-  prove not surface.is_air(slices, bone.z - bone.depth, column, settings.max_air)
-  prove division.owns_just_the_bone(cells) and division.measures_its_cells(cells)
   piece.no_part_is_shallower(
     division.regions()[division.owners[at]],
     division.owners,
@@ -163,6 +161,4 @@ pub proof fn bone_fits_its_measure(slices: [List<Density>], settings: Settings) 
     not cell.is_bone
       or (x.low == cell.x and y.low == cell.y and z.low == cell.z and depth == cell.depth)
   }
-
-  bone_is_below_the_surface(slices, settings)
 }

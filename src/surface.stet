@@ -27,10 +27,6 @@ pub proof fn one_more_slice(slices: [List<u16>], densities: [u16], cell: Int, ma
   spec longer = slices + [densities]
   claim top_of(longer, cell, max_air)
     == if top == slices.size and is_air(longer, top, cell, max_air) { top + 1 } else { top }
-
-  prove every z in 0..slices.size {
-    is_air(longer, z, cell, max_air) == is_air(slices, z, cell, max_air)
-  }
 }
 
 // `tops` has the number of air cells at the top of each column, which is the z of its surface once

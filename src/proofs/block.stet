@@ -104,33 +104,12 @@ proof fn cells_are_in_order(slices: [List<Density>], settings: Settings) {
   claim every cell in cells_of(slices, settings) { cell.z < slices.size }
 }
 
-proof fn same_column(a: Int, b: Int, width: grid.Side) {
-  require a >= 0, b >= 0
-  claim (a % width == b % width and a / width == b / width) == (a == b)
-}
-
 proof fn next_slice_lies_on(slices: [List<Density>], densities: [Density], settings: Settings) {
   spec fresh = cells_of_last(slices + [densities], settings)
   spec cells = cells_of(slices, settings)
   claim lies_on(fresh, cells, settings.grid.width)
 
-  prove every at, cell in fresh {
-    every other in 0..at {
-      share_a_face(cell, fresh[other]) == are_neighbors(at, other, settings.grid.width)
-    }
-  }
-
-  if not slices.is_empty() {
-    higher = cells_of(slices[..slices.size - 1], settings)
-    cells_are_in_order(slices[..slices.size - 1], settings)
-    prove every at, cell in fresh {
-      every other, earlier in cells {
-        share_a_face(cell, earlier) == (other == cells.size - fresh.size + at)
-      }
-    } by {
-      if other >= higher.size { same_column(at, other - higher.size, settings.grid.width) }
-    }
-  }
+  if not slices.is_empty() { cells_are_in_order(slices[..slices.size - 1], settings) }
 }
 
 // ## One more slice
@@ -194,6 +173,8 @@ proof fn still_joins_what_touches(division: Division, cells: [Cell], step: Step,
   }
 }
 
+// ## No region reaches across a gap
+
 // The same cut, as the step sees it: the new cells and the open regions that are on its side.
 spec fn Cut.selection(self, division: Division, cell_count: Size) -> Selection {
   opaque
@@ -231,20 +212,6 @@ proof fn cut_passes_between_slices(
       }
     }
   }
-
-  prove cut.misses_the_bone(cells)
-  prove cut.splits_no_region(division.owners)
-  prove every at in 0..fresh.size {
-    if fresh[at].is_bone and step.before.labels[at] is some(upper) {
-      above = cells.size - fresh.size + at
-      above >= 0
-        and division.owners[above] == division.ended.size + upper
-        and cut.side.has(above) == cut.side.has(cells.size + at)
-    }
-  } by {
-    above = cells.size - fresh.size + at
-    prove above >= 0 and touch((cells + fresh)[cells.size + at], (cells + fresh)[above])
-  }
 }
 
 proof fn cut_splits_no_new_label(
@@ -269,17 +236,6 @@ proof fn cut_splits_no_new_label(
     every b in 0..a {
       if touch(fresh[a], fresh[b]) { selection.cells.has(a) == selection.cells.has(b) }
     }
-  } by {
-    prove touch((cells + fresh)[cells.size + a], (cells + fresh)[cells.size + b])
-  }
-
-  prove every at in 0..fresh.size {
-    if fresh[at].is_bone and step.before.labels[at] is some(upper) {
-      selection.cells.has(at) == selection.labels.has(Int(upper))
-    }
-  } by {
-    prove division.owners.get(cells.size - fresh.size + at)
-      == owner_of(step.before.labels[at], division.ended.size)
   }
 
   prove selection.is_separate(step.before.labels, step.slice.is_bone, step.after.grid.width)
@@ -337,6 +293,8 @@ proof fn still_spans_no_gap(division: Division, cells: [Cell], step: Step, fresh
   }
 }
 
+// ## Each region is made of its cells
+
 // Where each of a division's regions moves.
 spec fn Step.moves(self, division: Division) -> [Int] {
   opaque
@@ -374,7 +332,6 @@ proof fn parts_above(
   if open.is_empty() {
     only_part(owner, moves, ended, -1)
   } else {
-    prove (ended + open)[..ended.size + open.size - 1] == ended + open[..open.size - 1]
     parts_above(lower, owner, moves, ended, open[..open.size - 1], step)
   }
 }
@@ -404,14 +361,11 @@ proof fn made_of_what_moves(division: Division, step: Step, owner: Int) {
   next_owners(division, step)
   count = division.ended.size
   moves = step.moves(division)
-  prove every at in 0..count { moves[at] == at }
   if owner < next.ended.size {
     ending_labels(step)
     source = if owner < count { owner } else { count + step.ending()[owner - count] }
-    prove every at in count..moves.size { (moves[at] == owner) == (at == source) } by {
-      where_it_moves(step, at - count, count)
-    }
 
+    // A region that has ended is just the one region that moved to its place.
     prove next.regions()[owner] == division.regions()[source]
     only_part(owner, moves, division.regions(), source)
     no_cells_with(owner - next.ended.size, step.after.labels, step.slice, step.after.grid.width)
@@ -463,7 +417,6 @@ proof fn parts_in_the_slice(
 
   if not fresh.is_empty() {
     last = fresh.size - 1
-    prove (earlier + fresh)[..earlier.size + last] == earlier + fresh[..last]
     parts_in_the_slice(owner, label, owners, earlier, fresh[..last], labels[..last], step)
   }
 }
@@ -490,10 +443,8 @@ proof fn still_measures_a_region(
   added = step.cells_in(owner, next.ended.size)
   earlier = measures(cells)
   prove division.owns_just_the_bone(cells) and division.measures_its_cells(cells)
-  prove division.open == step.before.open
   made_of_what_moves(division, step, owner)
   piece.parts_of_groups(whole, owner, added, moves, division.regions(), division.owners, earlier)
-  prove step.moved(no_region, division.ended.size) == no_region
   parts_after_moving(owner, moves, division.owners, next.owners, earlier)
   kept = parts_of(owner, next.owners, earlier)
   piece.order_is_ignored(whole, added + kept, kept + added)
@@ -508,6 +459,8 @@ proof fn still_measures_a_region(
     step,
   )
 }
+
+// ## All of those together
 
 pub proof fn adding_a_slice(
   division: Division,
@@ -531,15 +484,13 @@ pub proof fn adding_a_slice(
 
   cells = cells_of(slices, settings)
   fresh = cells_of_last(slices + [densities], settings)
+
+  // The block grows by just the new slice's cells.
   prove cells_of(slices + [densities], settings) == cells + fresh
   next_slice_lies_on(slices, densities, settings)
-  next_owners(division, step)
   still_owns_just_the_bone(division, cells, step, fresh)
   still_joins_what_touches(division, cells, step, fresh)
   still_spans_no_gap(division, cells, step, fresh)
-  prove every at, cell in fresh {
-    cell.measure() == step.slice.measure(at, step.after.grid.width)
-  }
 
   prove every owner, region in next.regions() {
     is_made_of(region, parts_of(owner, next.owners, measures(cells + fresh)))
@@ -562,10 +513,6 @@ pub proof fn bone_in_one_more_slice(
 
   fresh = cells_of_last(slices + [densities], settings)
   prove cells_of(slices + [densities], settings) == cells_of(slices, settings) + fresh
-  prove every done in 0..densities.size + 1 {
-    fresh[..done].count(cell => cell.is_bone)
-      == densities[..done].count(density => settings.bone.low <= density <= settings.bone.high)
-  }
 }
 
 proof fn new_cells_are_level(label: Int, labels: [Label?], slice: Slice, width: grid.Side) {
@@ -622,8 +569,4 @@ proof fn bone_is_below_the_surface(slices: [List<Density>], settings: Settings) 
   if slices.is_empty() { return }
   z = slices.size - 1
   bone_is_below_the_surface(slices[..z], settings)
-  prove every at, cell in cells_of_last(slices, settings) {
-    cell.y * width + cell.x == at
-      and not (cell.is_bone and surface.is_air(slices, z, at, settings.max_air))
-  }
 }
