@@ -51,12 +51,20 @@ fn serve_scans(edit connection: Connection) {
 fn run_scan(edit connection: Connection, settings: Settings, format: Format) {
   // Only the client's `end` reports the pieces that are still open.
   claim before Scan.finish(_) { last read_command returned :end }
+
+  // What the scan returns is sent once, and nothing else is.
   claim before send_pieces(_, pieces, _) {
-    last Scan.add_slice returned pieces
-      or (last Scan.finish returned finished and finished.0 == pieces)
+    (last Scan.finish returned finished and finished.0 == pieces)
+      or (not Scan.finish called and last Scan.add_slice returned pieces)
   }
 
-  // A slice is only added once all of it has arrived.
+  claim before send_pieces(_, _, _) {
+    send_pieces.calls.size + 1 == Scan.add_slice.calls.size + Scan.finish.calls.size
+  }
+
+  claim if succeeds { send_pieces.calls.size == Scan.add_slice.calls.size + 1 }
+
+  // The scan is given just the densities that were last read.
   claim before Scan.add_slice(_, densities) { last read_slice returned densities }
 
   var scan = Scan.new(settings)
