@@ -23,7 +23,7 @@ pub spec fn cells_of(slices: [List<Density>], settings: Settings) -> [Cell] {
 spec fn cells_of_last(slices: [List<Density>], settings: Settings) -> [Cell] {
   z = slices.size - 1
   densities = slices.last() else []
-  range_list(0, settings.grid.cell_count()).map(at => Cell {
+  range_list(0, settings.grid.width * settings.grid.height).map(at => Cell {
     x: at % settings.grid.width,
     y: at / settings.grid.width,
     z,
