@@ -80,15 +80,18 @@ A problem gets `error CODE explanation`, and the connection is closed. The codes
 A typical slice takes about 10 ns and 15 bytes for each cell, and the worst about ten times that, plus the time to send its pieces. Set `STET_MEMORY`, as in `STET_MEMORY=8G`, to limit the server's memory.
 
 ## What's proved
-These hold for every slice that the code finishes, whatever came before it:
-- Every cell in the bone range is counted exactly once: in a reported piece, among the specks or in a region that's still open. After `end`, none is open.
-- A region ends exactly when the new slice has no bone right below it, so never while it could grow, and never late. It's then a piece exactly if it has at least `min_volume` cells.
-- Bone cells that are neighbors, or lie below the same open region, become one region. No region reaches across a gap.
-- A region's volume, box, sums of coordinates and smallest depth are just those of its new cells and the regions that they continue.
+These hold for a whole scan of any size, with any settings, after each slice and at its end. src/block.stet defines their terms, and the claims are in src/scan.stet.
+- Every cell in the bone range is in exactly one region, and no other cell is in any. Bone cells that touch are in the same region, however late they meet, and no region reaches across a gap.
+- A region's volume, box and sums of coordinates are just those of its cells. Its center is their mean, to the nearest hundredth.
+- The surface is the first cell in each column that isn't air, and a region's depth is the least of its cells' depths below that. So you can dig that many cells straight down from the surface, anywhere, and not reach its bone. **A surface to one side may be nearer.**
+- A region ends at the first slice that has no bone right below it, or at `end`, so never while it could grow, and never late. It's then reported once if it has at least `min_volume` cells, and is otherwise counted as a speck.
+- The totals are the true numbers of slices, bone cells, pieces, specks and their cells.
+- A connection describes just the pieces that its scan finds, each once unless it's cut off first. It describes those that are still open only after it has read `end`, so a scan that's broken off reports none of them.
+
+The proofs begin with the settings, commands and densities as they were read, and stop at the numbers that a reply is written from. They cover the calls that finish, and rely on the claims of Stet's own libraries. Indexes and overflow are checked at run time, where a failure would end just that connection.
 
 These are only tested:
-- That those steps add up to the right pieces for a whole block. Replies are compared with a flood fill of random blocks, and pieces with one of every block in five small shapes.
-- Finding the surface, numbering the slices, working out the center from the sums, reading commands and densities, and writing replies.
-- That a scan that's broken off reports no open piece, that clients don't affect each other's results, and that memory doesn't grow with the number of slices.
-
-Indexes and overflow are checked at run time, where a failure would end just that connection.
+- Reading commands and densities, and writing and sending replies, including the pieces' ids and order, and the numbers in `ok`. Replies are compared with a flood fill of random blocks in each format, with densities up to 65535. The largest are 4096 cells wide or high, or 140,000 deep, and for those the number of open regions isn't compared.
+- That a slice which stops partway isn't used. The input is cut at each byte after a small scan has begun.
+- That clients don't affect each other's results. They scan different blocks with different settings at once, and beside others that fail or leave.
+- That the largest scans don't overflow, and that memory doesn't grow with the number of slices or pieces.
