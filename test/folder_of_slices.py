@@ -40,5 +40,21 @@ def file_cut_short_does_not_end_a_piece():
     assert lines[-1].startswith("error bad_slice "), lines
 
 
+def only_whole_files_are_answered():
+    # Each file of bone is a piece, which the next file ends. Any file may have any wrong size, up
+    # to more than two slices and the command between them.
+    files = [slice_with_bone_at(3, range(9)), slice_with_bone_at(3, [])] * 2
+    whole = stream_folder(3, files)
+    assert whole[-1] == "done slices=4 bone_cells=18 pieces=2 piece_cells=18 specks=0 speck_cells=0", whole
+    answered = ["ready"]
+    for z, contents in enumerate(files):
+        for size in range(3 * len(contents)):
+            if size != len(contents):
+                lines = stream_folder(3, [*files[:z], (3 * contents)[:size], *files[z + 1 :]])
+                assert lines[:-1] == answered and lines[-1].startswith("error bad_slice "), (z, size, lines)
+        answered = whole[: whole.index(f"ok z={z} open={1 - z % 2}") + 1]
+
+
 with server(memory="1G"):
+    only_whole_files_are_answered()
     file_cut_short_does_not_end_a_piece()
