@@ -48,7 +48,10 @@ To stream a folder of raw 16-bit slices, whose names sort from the top down:
     exec 3<>/dev/tcp/127.0.0.1/7070
     {
       echo scan width=512 height=512 bone=30000..45000 max_air=5000 format=u16le
-      for file in slices/*.raw; do echo slice; cat "$file"; done
+      for file in slices/*.raw; do
+        echo slice bytes=$(($(wc -c <"$file")))
+        cat "$file"
+      done
       echo end
     } >&3 &
     sed -E '/^(done|error) /q' <&3
@@ -60,6 +63,7 @@ Commands and replies are lines of text. You needn't wait for a reply before you 
 |-|-|
 | `scan NAME=VALUE …` | `ready` |
 | `slice`, and then its densities, row by row | A `piece` line for each piece that this slice doesn't continue. Then `ok`, with the slice's number and how many regions are still open |
+| `slice bytes=N`, and then N bytes of raw densities | The same, or `error bad_slice` if N isn't the size of a slice |
 | `end` | A `piece` line for each piece that reaches the last slice. Then `done`, with the totals |
 
 | Setting | Meaning | Default |
@@ -77,6 +81,8 @@ Slices are level, and go from the top down. Two cells touch if they share a face
 
 A problem gets `error CODE explanation`, and the connection is closed. The codes are `bad_command`, `bad_setting`, `bad_slice`, `unfinished`, `too_many_slices` (over 500,000), `too_long`, `busy`, `idle` and `shutdown`. Pieces that were already reported stand, but a scan is only complete if it ends with `done`.
 
+**Give each raw slice its real size in `bytes`.** After a plain `slice`, the server can't tell where your data ends. It fills up a short slice with whatever you send next, and may then report pieces that are wrong.
+
 A typical slice takes about 10 ns and 15 bytes for each cell, and the worst about ten times that, plus the time to send its pieces. Set `STET_MEMORY`, as in `STET_MEMORY=8G`, to limit the server's memory.
 
 ## What's proved
@@ -92,6 +98,6 @@ The proofs begin with the settings, commands and densities as they were read, an
 
 These are only tested:
 - Reading commands and densities, and writing and sending replies, including the pieces' ids and order, and the numbers in `ok`. Replies are compared with a flood fill of random blocks in each format, with densities up to 65535. The largest are 4096 cells wide or high, or 140,000 deep, and for those the number of open regions isn't compared.
-- That a slice which stops partway isn't used. The input is cut at each byte after a small scan has begun.
+- That a slice which stops partway isn't used. The input is cut at each byte after a small scan has begun, and the commands above are run on folders where one file is too short or too long.
 - That clients don't affect each other's results. They scan different blocks with different settings at once, and beside others that fail or leave.
 - That the largest scans don't overflow, and that memory doesn't grow with the number of slices or pieces.

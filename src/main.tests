@@ -83,6 +83,27 @@ test "raw densities may look like line endings, and arrive in any pieces" with s
   })
 }
 
+test "a raw slice that gives its size is used only if that's the right one" with scenarios {
+  with_server(() => {
+    for (format, right) in [(Format.u8, 6), (Format.u16le, 12)] {
+      for size in 0..=2 * right {
+        name = "{format.name}-{size}"
+        _ = send(name, "scan width=3 height=2 bone=5..9 format={format.name}\n")
+        request = "slice bytes={size}\n" + "x".repeat(size)
+        if size == right {
+          expect send(name, request) == "ok z=0 open=0\n"
+        } else {
+          expect send_last(name, request)
+            == "error bad_slice a slice must have {right} bytes, not {size}\n"
+        }
+      }
+    }
+
+    expect send_last("text", "{small_scan}slice bytes=6\n5 5 5\n")
+      == "ready\nerror bad_slice bytes is only for a raw format\n"
+  })
+}
+
 // `simulate` runs this many times, with the server's tasks in different orders.
 test "clients that scan at once each get their own pieces" with scenarios {
   with_server(() => {

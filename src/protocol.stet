@@ -8,7 +8,8 @@ pub const max_command_size = 256
 // How a scan's densities are written: as decimal text, or raw, in one byte or two.
 pub type Format = text | u8 | u16le
 
-pub type Command = scan(Settings, Format) | slice | end
+// A slice may say how many bytes follow.
+pub type Command = scan(Settings, Format) | slice(Int?) | end
 
 // Why the server gives up on a connection. A case's name is the code that the client sees.
 pub type Problem =
@@ -28,7 +29,9 @@ pub fn parse_command(line: [u8]) -> Command fails Refusal {
   words = line.words().list()
   match words {
     ["scan", ..] => parse_scan(words[1..])
-    ["slice"] => :slice
+    ["slice"] => :slice(none)
+    ["slice", word] => :slice(parse_slice_size(word)
+      else fail Refusal { problem: :bad_command, detail: "expected slice or slice bytes=N" })
     ["end"] => :end
     else => fail Refusal { problem: :bad_command, detail: "expected scan, slice or end" }
   }
@@ -120,6 +123,25 @@ fn parse_air(text: Str, bone: DensityRange) -> Density? {
 }
 
 // ## Slices
+
+fn parse_slice_size(word: [u8]) -> Int? {
+  digits = try word.strip_prefix("bytes=")
+  Int.of(try digits.parse_digits(10))
+}
+
+// Raw densities don't show where they end. So only the size that a client gives can stop a short
+// slice from being filled up with whatever follows it.
+pub fn check_slice_size(bytes: Int, grid: Grid, format: Format) fails Refusal {
+  expected = match format {
+    :text => fail Refusal { problem: :bad_slice, detail: "bytes is only for a raw format" }
+    :u8 => grid.cell_count()
+    :u16le => 2 * grid.cell_count()
+  }
+
+  if bytes != expected {
+    fail Refusal { problem: :bad_slice, detail: "a slice must have {expected} bytes, not {bytes}" }
+  }
+}
 
 // There's room for the widest densities, lined up in columns.
 pub fn max_row_size(width: grid.Side) -> Int { max_command_size + 8 * width }

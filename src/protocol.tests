@@ -46,6 +46,12 @@ test "a format has to be known, and able to hold bone" {
     == "error bad_setting bone must begin below 256 in format u8\n"
 }
 
+test "a slice's size has to be a number of bytes" {
+  expect parse_command("slice bytes=18") == :slice(18)
+  word = each("18", "bytes", "bytes=", "bytes=-1", "size=18", "bytes=9223372036854775808")
+  expect refusal_of("slice {word}") == "error bad_command expected slice or slice bytes=N\n"
+}
+
 test "a two-byte density has its low byte first" {
   expect decode_u16le([0x01, 0x02, 0xff, 0xff]) == [0x0201, 65535]
 }

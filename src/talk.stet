@@ -72,7 +72,10 @@ fn run_scan(edit connection: Connection, settings: Settings, format: Format) {
   loop {
     match read_command(edit connection) {
       :scan(_, _) => fail Refusal { problem: :bad_command, detail: "the last scan hasn't ended" }
-      :slice => answer_slice(edit connection, edit scan, format)
+      :slice(size) => {
+        if size is some(bytes) { protocol.check_slice_size(bytes, settings.grid, format) }
+        answer_slice(edit connection, edit scan, format)
+      }
       :end => break
     }
   }
