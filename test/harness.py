@@ -17,7 +17,7 @@ def server(memory):
     )
     try:
         assert process.stdout.readline().startswith(b"listening on ")
-        yield
+        yield process
     finally:
         process.terminate()
         status = process.wait(20)
