@@ -79,7 +79,7 @@ Slices are level, and go from the top down. Two cells touch if they share a face
 - `center` is the mean position of the cells, to two places.
 - `depth` is the fewest cells between any part of the piece and the surface straight above that part, so 0 means that it's exposed on top. The surface is the first cell in each column that isn't air. **Set `max_air` above any noise or packing over the block,** or that's taken for the surface, and the bone is shallower than it's said to be.
 
-A problem gets `error CODE explanation`, and the connection is closed. The codes are `bad_command`, `bad_setting`, `bad_slice`, `unfinished`, `too_many_slices` (over 500,000), `too_long`, `busy`, `idle` and `shutdown`. Pieces that were already reported stand, but a scan is only complete if it ends with `done`.
+A problem gets `error CODE explanation`, and the connection is closed. The codes are `bad_command`, `bad_setting`, `bad_slice`, `unfinished`, `too_many_slices` (over 500,000), `too_long`, `busy`, `idle` and `shutdown`. Pieces that were already reported stand, but a scan is only complete if it ends with `done`. If the connection is cut, ignore a last line that has no line ending.
 
 **Give each raw slice its real size in `bytes`.** After a plain `slice`, the server can't tell where your data ends. It fills up a short slice with whatever you send next, and may then report pieces that are wrong.
 

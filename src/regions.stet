@@ -207,8 +207,8 @@ fn carry_over(
   ended
 }
 
-// A large slice can take a second, so now and then the core's other connections get a turn. A
-// canceled task still finishes its slice, and stops at its next read.
+// A large slice can take a second, so now and then the core's other connections get a turn. It
+// ignores a cancel, so a task that can be canceled has to add its slices in `tasks.uncanceled`.
 fn share_core(step: Size) {
   if (step + 1) % 16_384 == 0 { _ = tasks.yield_now() }
 }

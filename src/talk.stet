@@ -43,7 +43,10 @@ fn serve_scans(edit connection: Connection) {
       }
     })
 
-    if not has_run { fail busy() }
+    if not has_run {
+      stop_if_canceled(edit connection)
+      fail busy()
+    }
   }
 }
 
@@ -88,10 +91,13 @@ fn run_scan(edit connection: Connection, settings: Settings, format: Format) {
 fn answer_slice(edit connection: Connection, edit scan: Scan, format: Format) {
   z = scan.totals.slices
   densities = read_slice(edit connection, scan.settings.grid, format)
-  pieces = scan.add_slice(densities) catch _ {
+
+  // A slice can't be stopped partway, and a canceled task that keeps yielding would panic.
+  pieces = tasks.uncanceled(forever, () => scan.add_slice(densities)) catch _ {
     fail Refusal { problem: :too_many_slices, detail: "the limit is {max_slices}" }
   }
 
+  stop_if_canceled(edit connection)
   send_pieces(edit connection, pieces, scan.totals)
   connection.send(protocol.slice_line(z, scan.open_count()))
 }
@@ -105,8 +111,17 @@ fn send_pieces(edit connection: Connection, pieces: [Piece], totals: Totals) {
   first_id = totals.pieces.regions - pieces.size + 1
   for at, piece in pieces {
     connection.send(protocol.piece_line(first_id + at, piece))
-    _ = tasks.yield_now()  // There may be millions, and a send to a fast reader never waits.
+
+    // There may be millions, and a send to a fast reader never waits.
+    stop_if_canceled(edit connection)
   }
+}
+
+// Gives the core's other connections a turn, and ends this one if a shutdown has canceled it.
+fn stop_if_canceled(edit connection: Connection) {
+  if tasks.yield_now() { return }
+  connection.mark_idle()  // Only whole lines have been sent, so `send_goodbye` can add its own.
+  fail listener.EndReason.draining
 }
 
 fn read_slice(edit connection: Connection, grid: Grid, format: Format) -> List<Density> {
