@@ -32,6 +32,11 @@ pub fn handle_connection(edit connection: Connection) {
 }
 
 fn serve_scans(edit connection: Connection) {
+  // A scan has the settings and the format that the client asked for.
+  claim before run_scan(_, settings, format) {
+    last read_command returned command and command == :scan(settings, format)
+  }
+
   loop {
     :scan(settings, format) = read_command(edit connection)
       else fail Refusal { problem: :bad_command, detail: "no scan has begun" }
@@ -69,6 +74,24 @@ fn run_scan(edit connection: Connection, settings: Settings, format: Format) {
 
   // The scan is given just the densities that were last read.
   claim before Scan.add_slice(_, densities) { last read_slice returned densities }
+
+  // There's one scan, with the client's settings, and it has had every slice that was read.
+  claim Scan.new.calls.size <= 1
+  claim before Scan.add_slice(scan, _) {
+    scan.settings == settings and scan.slices.size + 1 == read_slice.calls.size
+  }
+
+  claim before Scan.finish(scan) {
+    scan.settings == settings and scan.slices.size == read_slice.calls.size
+  }
+
+  // A slice's pieces are sent before the next command is read.
+  claim before read_command(_) { send_pieces.calls.size == read_slice.calls.size }
+
+  // The totals are the finished scan's.
+  claim before protocol.totals_line(totals) {
+    last Scan.finish returned finished and finished.1 == totals
+  }
 
   var scan = Scan.new(settings)
   connection.send("ready\n")
