@@ -1,12 +1,14 @@
 #!/usr/bin/env python3
 """Stops the built server while it's busy, which a simulation can't, since work takes no time there."""
 import contextlib
+import os
 import time
 
 from harness import connect, server
 
 GOODBYE = "error shutdown the server is stopping"
 GRACE = 3.4  # The seconds that a connection gets after SIGTERM, before it's canceled.
+DEADLINE = 4  # The seconds that the whole shutdown may take.
 
 
 def last_lines(replies):
@@ -33,6 +35,42 @@ def shutdown_during_a_large_slice():
         process.wait(20)
 
 
+@contextlib.contextmanager
+def server_on_one_core(memory):
+    cores = os.sched_getaffinity(0)
+    os.sched_setaffinity(0, {max(cores)})
+    with server(memory) as process:
+        os.sched_setaffinity(0, cores)
+        yield process
+
+
+def shutdown_with_more_work_than_time():
+    # These slices take seconds between them, and begin with a fraction of one left.
+    solid = b"slice\n" + b"\1" * (4096 * 4096)
+    with server_on_one_core(memory="16G") as process, contextlib.ExitStack() as stack:
+        clients = []
+        for source in ["127.0.0.1", "127.0.0.2"]:
+            connection = stack.enter_context(connect(source))
+            replies = connection.makefile()
+            connection.sendall(b"scan width=4096 height=4096 bone=1..1 format=u8\n")
+            assert replies.readline() == "ready\n"
+            connection.sendall(solid)
+            assert replies.readline() == "ok z=0 open=1\n"
+            connection.sendall(solid[:-1])
+            clients.append((connection, replies))
+        process.terminate()
+        stopped_at = time.monotonic()
+        time.sleep(GRACE - 0.1)
+        for connection, _ in clients:
+            connection.sendall(b"\1")
+        for _, replies in clients:
+            lines = last_lines(replies)
+            assert lines in ([GOODBYE], ["ok z=1 open=1", GOODBYE]), lines
+        process.wait(20)
+        took = time.monotonic() - stopped_at
+        assert took < DEADLINE + 0.5, took
+
+
 def shutdown_wherever_a_client_waits():
     small = b"scan width=2 height=1 bone=1..1 min_volume=1 format=u8\n"
     large = b"scan width=700 height=700 bone=1..1\n"  # An address has room for just one of these.
@@ -56,3 +94,4 @@ def shutdown_wherever_a_client_waits():
 
 shutdown_wherever_a_client_waits()
 shutdown_during_a_large_slice()
+shutdown_with_more_work_than_time()
