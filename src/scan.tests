@@ -1,3 +1,6 @@
+import random
+import tasks
+
 fn scan_of_row(width: grid.Side, min_volume: Int) -> Scan {
   Scan.new(Settings {
     grid: Grid { width, height: 1 },
@@ -60,4 +63,24 @@ test "under a sloping surface, a piece's highest cell needn't be its shallowest"
 test "exposed bone has no depth, and a cavity isn't the surface" {
   expect depths([[0], [5]], max_air: 0) == [0]
   expect depths([[0], [1], [0], [5]], max_air: 0) == [2]
+}
+
+// A shutdown cancels a connection's task, and leaves it only a moment to say so.
+test "a canceled task doesn't work through a large slice, whatever is in it" (seed: u32) {
+  var rng = random.new(seed)
+  grid = Grid { width: 130 + rng.below(40), height: 130 }
+  var scan = Scan.new(Settings { ..scan_of_row(1, 1).settings, grid })
+  percent = rng.below(101)
+  densities =
+    List.filled_by(grid.cell_count(), _ => Density(if rng.below(100) < percent { 5 } else { 0 }))
+  for _ in 0..rng.below(2) { _ = scan.add_slice(densities) }
+
+  var has_finished = false
+  _ = tasks.within(1s, () => {
+    _ = tasks.sleep(2s)
+    _ = scan.add_slice(densities) catch _ { return }
+    has_finished = true
+  })
+
+  expect not has_finished
 }
