@@ -24,4 +24,4 @@
 - A client may be silent for ten minutes, and take ten minutes over one slice. One that reads nothing for a minute while replies are waiting is dropped.
 - A scan sets aside 224 bytes for each cell of a slice, which is enough for the worst slices. Scans share half of the server's memory, and one address gets half of that. A scan that finds no room within 5 seconds is told `busy`.
 - A scan that's larger than its address's share, or than the whole, is let in as the only one there. If it does run out of memory, its connection is reset with no `done`.
-- A shutdown doesn't wait for scans to end, and a scan can't be resumed. Busy connections get about 3 seconds, plus the time to finish working on a slice, and are then told `shutdown`. One that's still being sent pieces may be cut off instead, even in the middle of a line.
+- A shutdown doesn't wait for scans to end, and a scan can't be resumed. Busy connections get about 3 seconds, and are then told `shutdown`, even partway through a slice. One that's still being sent pieces may be cut off instead, even in the middle of a line.

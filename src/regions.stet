@@ -23,23 +23,31 @@ pub type Regions {
 }
   claim @labels.size == @grid.cell_count()
 
+// The task was canceled partway through a slice.
+pub data Canceled {}
+
 pub fn Regions.new(grid: Grid) -> Regions {
   Regions { grid, labels: List<Label?>.filled(grid.cell_count(), none) }
 }
 
-// Adds the next slice, and returns the pieces that it doesn't continue.
-pub fn Regions.add_slice(edit self, slice: Slice) -> List<Piece> {
+// Adds the next slice, and returns the pieces that it doesn't continue. A failure leaves the
+// regions half changed, and of no more use.
+pub fn Regions.add_slice(edit self, slice: Slice) -> List<Piece> fails Canceled {
   require slice.is_bone.size == @grid.cell_count()
 
   // Each bone cell is added to one piece, and no piece is lost or counted twice.
-  claim total_volume(@open) + total_volume(result)
-    == total_volume(old @open) + slice.is_bone.count_of(true)
+  claim if succeeds {
+    total_volume(@open) + total_volume(result)
+      == total_volume(old @open) + slice.is_bone.count_of(true)
+  }
 
   // A piece is returned exactly when nothing continues it: never sooner, and never later.
-  claim result == not_continued(old @open, old @labels, slice.is_bone)
+  claim if succeeds {
+    result == not_continued(old @open, old @labels, slice.is_bone)
+  }
 
   // The open pieces are joined and measured rightly.
-  claim @follows(old self, slice)
+  claim if succeeds { @follows(old self, slice) }
 
   var groups = group_touching(slice.is_bone, @grid.width, @labels)
   var next = label_cells(edit @labels, edit groups, slice, @grid.width)
@@ -70,7 +78,7 @@ pub fn Regions.finish(take self) -> List<Piece> { @open }
 // that's its first cell, unless it's just a piece with no bone below it.
 fn group_touching(is_bone: [Bool], width: grid.Side, above: [Label?]) -> UnionFind {
   proved require above.size == is_bone.size
-  claim groups_touching(result, is_bone.size, is_bone, width, above)
+  claim if succeeds { groups_touching(result, is_bone.size, is_bone, width, above) }
 
   proof grid.earlier_neighbors(width)
   var groups = UnionFind.new()
@@ -96,14 +104,18 @@ fn label_cells(
 ) -> List<Piece> {
   proved require labels.size == slice.is_bone.size
   proved require has_bone_firsts(groups, slice.is_bone)
-  claim total_volume(result) == slice.is_bone.count_of(true)
-  claim same_groups(groups, old groups)
-  claim labels_groups(labels, groups, slice.is_bone)
-  claim every found in labels {
-    if found is some(label) { label < result.size }
+  claim if succeeds { total_volume(result) == slice.is_bone.count_of(true) }
+  claim if succeeds { same_groups(groups, old groups) }
+  claim if succeeds { labels_groups(labels, groups, slice.is_bone) }
+  claim if succeeds {
+    every found in labels {
+      if found is some(label) { label < result.size }
+    }
   }
 
-  claim every label, piece in result { is_made_of(piece, cells_with(label, labels, slice, width)) }
+  claim if succeeds {
+    every label, piece in result { is_made_of(piece, cells_with(label, labels, slice, width)) }
+  }
 
   Slice { z, is_bone, tops } = slice
   var pieces = List<Piece>()
@@ -165,15 +177,22 @@ fn carry_over(
     }
   }
 
-  claim every label, piece in next {
-    is_made_of(piece, [(old next)[label]] + pieces_above(label, labels, above, earlier))
+  claim if succeeds {
+    every label, piece in next {
+      is_made_of(piece, [(old next)[label]] + pieces_above(label, labels, above, earlier))
+    }
   }
 
-  claim total_volume(next) + total_volume(result) == total_volume(old next) + total_volume(earlier)
-  claim result
-    == range_list(0, earlier.size)
-      .filter(label => (old groups).smallest_in_set(labels.size + label) >= labels.size)
-      .map(label => earlier[label])
+  claim if succeeds {
+    total_volume(next) + total_volume(result) == total_volume(old next) + total_volume(earlier)
+  }
+
+  claim if succeeds {
+    result
+      == range_list(0, earlier.size)
+        .filter(label => (old groups).smallest_in_set(labels.size + label) >= labels.size)
+        .map(label => earlier[label])
+  }
 
   var ended = List<Piece>()
   for at, upper in earlier {
@@ -207,8 +226,8 @@ fn carry_over(
   ended
 }
 
-// A large slice can take a second, so now and then the core's other connections get a turn. It
-// ignores a cancel, so a task that can be canceled has to add its slices in `tasks.uncanceled`.
+// A large slice can take a second, so now and then the core's other connections get a turn, and
+// a shutdown gets a chance to stop it.
 fn share_core(step: Size) {
-  if (step + 1) % 16_384 == 0 { _ = tasks.yield_now() }
+  if (step + 1) % 16_384 == 0 and not tasks.yield_now() { fail Canceled {} }
 }

@@ -2,7 +2,7 @@
 import ./block { Division, Step, cells_of }
 import ./grid { Grid }
 import ./piece { Piece, total_volume }
-import ./regions { Regions, Slice }
+import ./regions { Canceled, Regions, Slice }
 import ./surface
 
 // With this many of the largest slices, the sum of a piece's coordinates still fits in an Int.
@@ -86,11 +86,14 @@ pub fn Scan.new(settings: Settings) -> Scan {
 // How many regions reach the latest slice. Some may yet turn out to be specks, or join each other.
 pub fn Scan.open_count(self) -> Size { @regions.open.size }
 
-// Adds the next slice down, and returns the pieces that ended just above it.
-pub fn Scan.add_slice(edit self, densities: [Density]) -> List<Piece> fails TooManySlices {
+// Adds the next slice down, and returns the pieces that ended just above it. If its task is
+// canceled partway, the scan is lost, and is left empty.
+pub fn Scan.add_slice(edit self, densities: [Density]) -> List<Piece>
+    fails TooManySlices | Canceled {
   require densities.size == @settings.grid.cell_count()
-  claim fails == (old @totals.slices >= max_slices)
-  claim if fails { identical(self, old self) }
+  claim (fails TooManySlices(_)) == (old @totals.slices >= max_slices)
+  claim if fails TooManySlices(_) { identical(self, old self) }
+  claim if fails Canceled(_) { @slices.is_empty() }
   claim @settings == old @settings
   claim if succeeds {
     @slices == old @slices + [densities] and @reported == old @reported + result
@@ -136,7 +139,10 @@ pub fn Scan.add_slice(edit self, densities: [Density]) -> List<Piece> fails TooM
   bone = @settings.bone
   is_bone = densities.map(density => bone.low <= density <= bone.high)
   slice = Slice { z, is_bone, tops: @tops }
-  ended = @regions.add_slice(slice)
+  ended = @regions.add_slice(slice) catch canceled {
+    self = Scan.new(@settings)
+    fail canceled
+  }
 
   spec step = Step { before: old @regions, slice, after: @regions }
   proof block.adding_a_slice(@division, @slices, densities, @settings, step)

@@ -5,11 +5,13 @@ import server/listener { Connection }
 import ./grid { Grid }
 import ./piece { Piece }
 import ./protocol { Command, Format, Refusal }
+import ./regions { Canceled }
 import ./room
-import ./scan { Density, Scan, Settings, Totals, max_slices }
+import ./scan { Density, Scan, Settings, TooManySlices, Totals, max_slices }
 
 pub const options: listener.Options = listener.Options {
-  shutdown_timeout: 4s,
+  // Unlike `shutdown_timeout`, this leaves a canceled connection time to free a large scan.
+  drain_timeout: 3s,
   idle_timeout: 10m,  // Slices may come straight from a scanner, at its pace.
   request_read_timeout: 10m,
   files_per_connection: 0,
@@ -76,13 +78,16 @@ fn run_scan(edit connection: Connection, settings: Settings, format: Format) {
   claim before Scan.add_slice(_, densities) { last read_slice returned densities }
 
   // There's one scan, with the client's settings, and it has had every slice that was read.
-  claim Scan.new.calls.size <= 1
   claim before Scan.add_slice(scan, _) {
-    scan.settings == settings and scan.slices.size + 1 == read_slice.calls.size
+    Scan.new.calls.size == 1
+      and scan.settings == settings
+      and scan.slices.size + 1 == read_slice.calls.size
   }
 
   claim before Scan.finish(scan) {
-    scan.settings == settings and scan.slices.size == read_slice.calls.size
+    Scan.new.calls.size == 1
+      and scan.settings == settings
+      and scan.slices.size == read_slice.calls.size
   }
 
   // A slice's pieces are sent before the next command is read.
@@ -96,6 +101,10 @@ fn run_scan(edit connection: Connection, settings: Settings, format: Format) {
   var scan = Scan.new(settings)
   connection.send("ready\n")
   loop {
+    // Each slice that has been read has been added and answered.
+    invariant scan.slices.size == read_slice.calls.size == Scan.add_slice.calls.size
+    invariant send_pieces.calls.size == Scan.add_slice.calls.size and Scan.new.calls.size == 1
+
     match read_command(edit connection) {
       :scan(_, _) => fail Refusal { problem: :bad_command, detail: "the last scan hasn't ended" }
       :slice(size) => {
@@ -114,10 +123,14 @@ fn run_scan(edit connection: Connection, settings: Settings, format: Format) {
 fn answer_slice(edit connection: Connection, edit scan: Scan, format: Format) {
   z = scan.totals.slices
   densities = read_slice(edit connection, scan.settings.grid, format)
-
-  // A slice can't be stopped partway, and a canceled task that keeps yielding would panic.
-  pieces = tasks.uncanceled(forever, () => scan.add_slice(densities)) catch _ {
-    fail Refusal { problem: :too_many_slices, detail: "the limit is {max_slices}" }
+  pieces = scan.add_slice(densities) catch failure {
+    match failure {
+      TooManySlices(_) => fail Refusal {
+        problem: :too_many_slices,
+        detail: "the limit is {max_slices}",
+      }
+      Canceled(_) => fail shutdown(edit connection)
+    }
   }
 
   stop_if_canceled(edit connection)
@@ -142,9 +155,12 @@ fn send_pieces(edit connection: Connection, pieces: [Piece], totals: Totals) {
 
 // Gives the core's other connections a turn, and ends this one if a shutdown has canceled it.
 fn stop_if_canceled(edit connection: Connection) {
-  if tasks.yield_now() { return }
+  if not tasks.yield_now() { fail shutdown(edit connection) }
+}
+
+fn shutdown(edit connection: Connection) -> listener.EndReason {
   connection.mark_idle()  // Only whole lines have been sent, so `send_goodbye` can add its own.
-  fail listener.EndReason.draining
+  :draining
 }
 
 fn read_slice(edit connection: Connection, grid: Grid, format: Format) -> List<Density> {

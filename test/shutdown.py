@@ -7,8 +7,8 @@ import time
 from harness import connect, server
 
 GOODBYE = "error shutdown the server is stopping"
-GRACE = 3.4  # The seconds that a connection gets after SIGTERM, before it's canceled.
-DEADLINE = 4  # The seconds that the whole shutdown may take.
+GRACE = 3  # The seconds that a connection gets after SIGTERM, before it's canceled.
+DEADLINE = 4.5  # The seconds that the whole shutdown may take.
 
 
 def last_lines(replies):
@@ -68,7 +68,7 @@ def shutdown_with_more_work_than_time():
             assert lines in ([GOODBYE], ["ok z=1 open=1", GOODBYE]), lines
         process.wait(20)
         took = time.monotonic() - stopped_at
-        assert took < DEADLINE + 0.5, took
+        assert took < DEADLINE, took
 
 
 def shutdown_wherever_a_client_waits():
