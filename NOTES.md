@@ -4,6 +4,7 @@
 - **Where is the block's top surface?** The spec doesn't say. We take the slices to be level and to arrive from the top down. The client may say which densities are air, and the surface is then the first cell in each column that isn't, so an uneven block gets true depths. Slices that cut the block upright have to be resliced first.
 - **Do cells touch at an edge or a corner?** We say no: only cells that share a face touch. So a bone that's one cell thick and runs diagonally falls apart into specks.
 - **Should every raw slice have to give its size?** We let it be left out, so that existing clients still work. But only a slice that gives it is protected from a file that was cut short, which can otherwise end a piece too soon.
+- **Should a scan be refused if its worst slices couldn't fit in memory?** We let it in alone, since real slices need far less. But every other scan is told `busy` for as long as it's open, and if it does run out, it's reset with no explanation. With `STET_MEMORY=4G`, that's any scan over about 3100 by 3100. Refusing those would turn away large scans that work today.
 
 ## Rules that must always hold
 1. Regions that join, even in a later slice, are reported as one piece, and regions that never touch are never reported as one.
