@@ -92,7 +92,7 @@ These hold for a whole scan of any size, with any settings, after each slice and
 - The surface is the first cell in each column that isn't air, and a region's depth is the least of its cells' depths below that. So you can dig that many cells straight down from the surface, anywhere, and not reach its bone. **A surface to one side may be nearer.**
 - A region ends at the first slice that has no bone right below it, or at `end`, so never while it could grow, and never late. It's then reported once if it has at least `min_volume` cells, and is otherwise counted as a speck.
 - The totals are the true numbers of slices, bone cells, pieces, specks and their cells.
-- A connection's scan has the settings that were read, and gets each slice that was read, once. The slice's pieces are sent before the next command is read, and `done` is written from that scan's totals.
+- A connection's scan has the settings that were read, and gets each slice that was read, once. The slice's pieces are described before the next command is read, and `done` is written from that scan's totals.
 - A connection describes just the pieces that its scan finds, each once unless it's cut off first. It describes those that are still open only after it has read `end`, so a scan that's broken off reports none of them.
 
 The proofs begin with the settings, commands and densities as they were read, and stop at the numbers that a reply is written from. They cover the calls that finish, and rely on the claims of Stet's own libraries. Indexes and overflow are checked at run time, where a failure would end just that connection.
