@@ -1,10 +1,7 @@
 # Notes
 
 ## Open questions
-- **Where is the block's top surface?** The spec doesn't say. We take the slices to be level and to arrive from the top down. The client may say which densities are air, and the surface is then the first cell in each column that isn't, so an uneven block gets true depths. Slices that cut the block upright have to be resliced first.
-- **Do cells touch at an edge or a corner?** We say no: only cells that share a face touch. So a bone that's one cell thick and runs diagonally falls apart into specks.
-- **Should every raw slice have to give its size?** We let it be left out, so that existing clients still work. But only a slice that gives it is protected from a file that was cut short, which can otherwise end a piece too soon.
-- **Should a scan be refused if its worst slices couldn't fit in memory?** We let it in alone, since real slices need far less. But every other scan is told `busy` for as long as it's open, and if it does run out, it's reset with no explanation. With `STET_MEMORY=4G`, that's any scan over about 3100 by 3100. Refusing those would turn away large scans that work today.
+None.
 
 ## Rules that must always hold
 1. Regions that join, even in a later slice, are reported as one piece, and regions that never touch are never reported as one.
@@ -12,8 +9,10 @@
 3. No piece is reported while it could still grow, not even when a scan is broken off, or a slice's `bytes` shows that it's cut short.
 4. A piece is reported as soon as it ends: in the reply to the first slice that doesn't continue it.
 5. A piece's volume, box, center and depth are those of its cells. No part of it lies nearer the surface straight above that part than its depth says. A surface to one side may be nearer.
-6. The server's memory depends on the size of a slice, and not on how many slices have been sent.
+6. The server's memory depends on the size of a slice, and not on how many slices have been sent, with or without a map.
 7. What one client sends never changes another's results.
+8. Taking a square's D cells off any of its columns, straight down from the surface, removes no cell that's within the margin of a piece in all of x, y and z. Under `-`, that's so at any depth.
+9. Asking for a map changes no other line of the replies.
 
 ## Other rules
 - Pieces are numbered from 1 in each scan. Those that end together are in the order of their first cells in their last slice.
@@ -23,6 +22,7 @@
 - In format `u8`, a bone range that begins above 255 is refused, since it could find nothing.
 - A command may have 256 bytes, and a row of text 256 more than 8 for each cell. Lines end in LF or CR LF, and a blank one is an error.
 - A client may be silent for ten minutes, and take ten minutes over one slice. One that reads nothing for a minute while replies are waiting is dropped.
-- A scan sets aside 224 bytes for each cell of a slice, which is enough for the worst slices. Scans share half of the server's memory, and one address gets half of that. A scan that finds no room within 5 seconds is told `busy`.
+- A scan sets aside 224 bytes for each cell of a slice, which is enough for the worst slices. With a map it sets aside more, and the more so the larger its `min_volume`. Scans share half of the server's memory, and one address gets half of that. A scan that finds no room within 5 seconds is told `busy`.
 - A scan that's larger than its address's share, or than the whole, is let in as the only one there. If it does run out of memory, its connection is reset with no `done`.
-- A shutdown doesn't wait for scans to end, and a scan can't be resumed. Busy connections get about 3 seconds, and are then told `shutdown`, even partway through a slice. One that's still being sent pieces may be cut off instead, even in the middle of a line.
+- A shutdown doesn't wait for scans to end, and a scan can't be resumed. Busy connections get about 3 seconds, and are then told `shutdown`, even partway through a slice. One that's still being sent pieces or a map may be cut off instead, even in the middle of a line.
+- A map is sent only in the reply to `end`, so a scan that's broken off gets none. A shutdown during that reply may leave just the map's first rows, with no `done`.
