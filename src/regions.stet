@@ -228,6 +228,6 @@ fn carry_over(
 
 // A large slice can take a second, so now and then the core's other connections get a turn, and
 // a shutdown gets a chance to stop it.
-fn share_core(step: Size) {
+pub fn share_core(step: Size) {
   if (step + 1) % 16_384 == 0 and not tasks.yield_now() { fail Canceled {} }
 }
