@@ -1,0 +1,45 @@
+test "a mark spreads just as far as the margin, wherever it is in its line" {
+  size = each(1, 2, 7, 210)
+  mark = Mark { level: 5, id: 1 }
+  for margin in 0..=max_margin {
+    for place in 0..size {
+      var line = List<Mark?>.filled(size, none)
+      line[place] = mark
+      for at, found in spread(line, margin) {
+        expect (found == mark) == ((at - place).abs() <= margin)
+      }
+    }
+  }
+}
+
+// The map of a block that's one row thick and ten slices deep.
+fn row_of(marks: [Mark?], tops: [u32], side: Side, margin: Margin) -> List<Entry> {
+  grid = Grid { width: marks.size, height: 1 }
+  draw(marks, Surface { tops, slice_count: 10 }, grid, MapSettings { side, margin }).rows[0]
+}
+
+test "each column is measured from its own surface, and one of air isn't measured" {
+  expect row_of([none, Mark { level: 8, id: 1 }, none, none], [10, 2, 5, 0], side: 1, margin: 1)
+    == [:no_surface, :dig(5, 1), :dig(2, 1), :clear]
+}
+
+test "the lowest id wins a tie, and a smaller square takes the last columns" {
+  marks: List<Mark?> = [Mark { level: 4, id: 2 }, Mark { level: 7, id: 1 }, none]
+  expect row_of(marks, [0, 3, 0], side: 2, margin: 0) == [:dig(4, 1), :clear]
+}
+
+test "the piece is chosen before a negative allowance becomes 0" {
+  expect row_of([Mark { level: 2, id: 1 }, Mark { level: 0, id: 2 }], [0, 0], side: 2, margin: 3)
+    == [:dig(0, 2)]
+}
+
+test "a canceled task doesn't draw a map" {
+  var has_finished = false
+  _ = tasks.within(1s, () => {
+    _ = tasks.sleep(2s)
+    _ = row_of([none], [0], side: 1, margin: 0) catch _ { return }
+    has_finished = true
+  })
+
+  expect not has_finished
+}
