@@ -149,6 +149,76 @@ test "a shutdown doesn't wait for an idle client, or report its open piece" with
   })
 }
 
+// ## Maps
+
+// A scan up to its `end`. In `block`, a slash separates slices, and a comma separates rows.
+fn unended_scan(settings: Str, block: Str) -> Text {
+  slices = block.split('/').map(slice => "slice\n{slice.replace(",", "\n")}\n")
+  "scan bone=8..10 max_air=1 {settings}\n{slices.join("")}"
+}
+
+// Returns a scan's map lines, which have to come just before `done`.
+fn map_of(settings: Str, block: Str) -> List<Text> {
+  reply = send("a", unended_scan(settings, block) + "end\n")
+  map = reply.lines().filter(line => line.starts_with("map ")).map(line => "{line}")
+  expect reply.contains(map.join("\n") + "\ndone ")
+  map
+}
+
+const sloping_block = "4 4 0 0 0, 4 4 0 0 0 / 4 4 4 4 0, 4 4 4 4 0 / 9 4 9 4 4, 4 4 4 4 4 / "
+  + "9 9 9 4 4, 4 4 4 4 9 / 4 4 4 4 4, 4 4 4 4 4"
+
+test "a map follows a sloping surface, and leaves out a speck" with scenarios {
+  with_server(() => {
+    expect map_of("width=5 height=2 min_volume=2 map=1", sloping_block)
+      == ["map y=0..0 2:1 3:1 1:1 - -", "map y=1..1 - - - - -"]
+    expect map_of("width=5 height=2 min_volume=2 map=2 margin=1", sloping_block)
+      == ["map y=0..1 1:1 0:1 -"]
+  })
+}
+
+test "a map has a piece under a speck, and small branches that join" with scenarios {
+  with_server(() => {
+    block = "9 4 9 4 9 / 4 4 9 4 9 / 4 4 9 9 9" + " / 9 4 4 4 4".repeat(4)
+    expect map_of("width=5 height=1 min_volume=4 map=1", block) == ["map y=0..0 3:2 - 0:1 2:1 0:1"]
+  })
+}
+
+test "a map names the piece that allows least, and not the one that ends first" with scenarios {
+  with_server(() => {
+    block = "9 9 9 / 4 4 9 / 9 4 9 / 9 4 9 / 4 4 9"
+    expect map_of("width=3 height=1 min_volume=2 map=1", block) == ["map y=0..0 0:2 0:2 0:2"]
+    expect map_of("width=3 height=1 min_volume=2 map=3 margin=3", block) == ["map y=0..0 0:2"]
+  })
+}
+
+test "a map gives the lowest id of pieces that tie" with scenarios {
+  with_server(() => {
+    expect map_of("width=3 height=1 min_volume=1 map=3", "4 4 4 / 9 4 9 / 9 4 4")
+      == ["map y=0..0 1:1"]
+  })
+}
+
+test "a map shows air, counts a cavity as rock, and guards bone beside a low surface"
+    with scenarios {
+  with_server(() => {
+    first_rows = ["0 0 4 4", "0 0 0 4", "0 0 4 4", "0 0 9 4", "0 4 4 4"]
+    block = first_rows[..].map(row => "{row}, 0 4 4 4, 0 0 4 4").join("/")
+    expect map_of("width=4 height=3 min_volume=1 map=1 margin=1", block)
+      == ["map y=0..0 . 0:1 2:1 2:1", "map y=1..1 . 2:1 2:1 2:1", "map y=2..2 . . - -"]
+  })
+}
+
+test "a scan with no slices has a map of air, and the next scan has none" with scenarios {
+  with_server(() => {
+    start = "scan width=3 height=3 bone=8..10 max_air=1"
+    done = "done slices=0 bone_cells=0 pieces=0 piece_cells=0 specks=0 speck_cells=0"
+    expect send("a", "{start} map=2\nend\n").lines()
+      == ["ready", "map y=0..1 . .", "map y=2..2 . .", done]
+    expect send("a", "{start}\nend\n").lines() == ["ready", done]
+  })
+}
+
 // ## Whole scans, compared with a flood fill
 
 test "every reply to a random block agrees with a flood fill, in each format" with scenarios {

@@ -1,4 +1,5 @@
 // What clients send, and what they're told. README.md describes it.
+import ./dig_map { DigMap, MapSettings, Margin }
 import ./grid { Grid }
 import ./piece { Piece }
 import ./scan { Density, DensityRange, Settings, Totals }
@@ -46,6 +47,8 @@ table Setting | rule: Str {
   min_volume  | "a number of cells, from 1 up"
   max_air     | "a density below the bone range"
   format      | "text, u8 or u16le"
+  map         | "a number from 1 to {grid.max_side}"
+  margin      | "a number from 0 to {dig_map.max_margin}"
 }
 
 fn Setting.refusal(self) -> Refusal {
@@ -66,6 +69,7 @@ fn parse_scan(words: [[u8]]) -> Command fails Refusal {
     settings.max_air = read_setting(given, :max_air, text => parse_air(text, bone))
   }
 
+  settings.map = parse_map(given, settings.min_volume)
   format = if given.has(:format) { read_setting(given, :format, Format.from_name) } else { :text }
 
   // A range for two-byte densities would silently find nothing.
@@ -74,6 +78,25 @@ fn parse_scan(words: [[u8]]) -> Command fails Refusal {
   }
 
   :scan(settings, format)
+}
+
+fn parse_map(given: Map<Setting, Text>, min_volume: Int) -> MapSettings? fails Refusal {
+  if not given.has(:map) {
+    if given.has(:margin) {
+      fail Refusal { problem: :bad_setting, detail: "margin needs map" }
+    }
+
+    return none
+  }
+
+  var map = MapSettings { side: read_setting(given, :map, parse_side) }
+  if given.has(:margin) { map.margin = read_setting(given, :margin, parse_margin) }
+  if min_volume > scan.max_min_volume_with_map {
+    detail = "min_volume must be at most {scan.max_min_volume_with_map} with map"
+    fail Refusal { problem: :bad_setting, detail }
+  }
+
+  map
 }
 
 fn settings_by_name(words: [[u8]]) -> Map<Setting, Text> fails Refusal {
@@ -102,6 +125,8 @@ fn read_setting<T>(given: Map<Setting, Text>, setting: Setting, parse: fn(Str) -
 }
 
 fn parse_side(text: Str) -> grid.Side? { grid.Side.of(try text.parse_digits(10)) }
+
+fn parse_margin(text: Str) -> Margin? { Margin.of(try text.parse_digits(10)) }
 
 fn parse_volume(text: Str) -> Int? {
   volume = try Int.of(try text.parse_digits(10))
@@ -171,6 +196,20 @@ pub fn piece_line(id: Int, piece: Piece) -> Text {
 }
 
 pub fn slice_line(z: Int, open_count: Int) -> Text { "ok z={z} open={open_count}\n" }
+
+pub fn map_line(map: DigMap, row: Size) -> Text {
+  first = row * map.side
+  var line = "map y={first}..{min(first + map.side, map.grid.height) - 1}"
+  for entry in map.rows[row] {
+    match entry {
+      :dig(depth, id) => line.add(" {depth}:{id}")
+      :clear => line.add(" -")
+      :no_surface => line.add(" .")
+    }
+  }
+
+  line + "\n"
+}
 
 pub fn totals_line(totals: Totals) -> Text {
   pieces = "pieces={totals.pieces.regions} piece_cells={totals.pieces.cells}"

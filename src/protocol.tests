@@ -46,6 +46,21 @@ test "a format has to be known, and able to hold bone" {
     == "error bad_setting bone must begin below 256 in format u8\n"
 }
 
+test "a map's settings have to be in range, and a margin needs a map" {
+  start = "scan width=3 height=3 bone=8..10 max_air=1"
+  (settings, detail) = each(
+    ("map=0", "map must be a number from 1 to 4096"),
+    ("map=4097", "map must be a number from 1 to 4096"),
+    ("map=1 margin=101", "margin must be a number from 0 to 100"),
+    ("map=1 margin=-1", "margin must be a number from 0 to 100"),
+    ("margin=0", "margin needs map"),
+    ("map=1 min_volume=101", "min_volume must be at most 100 with map"),
+  )
+  expect refusal_of("{start} {settings}") == "error bad_setting {detail}\n"
+  expect refusal_of("{start} map=4096 margin=100 min_volume=100") == "accepted"
+  expect refusal_of("{start} min_volume=101") == "accepted"
+}
+
 test "a slice's size has to be a number of bytes" {
   expect parse_command("slice bytes=18") == :slice(18)
   word = each("18", "bytes", "bytes=", "bytes=-1", "size=18", "bytes=9223372036854775808")

@@ -1,14 +1,19 @@
 // One scan of one block: it picks out the bone, tells pieces from specks, and keeps count.
 import ./block { Division, Step, cells_of }
+import ./dig_map { DigMap, MapSettings, Surface }
 import ./grid { Grid }
 import ./piece { Piece, total_volume }
 import ./regions { Canceled, Regions, Slice }
+import ./skyline { Skyline }
 import ./surface
 
 // With this many of the largest slices, the sum of a piece's coordinates still fits in an Int.
 pub const max_slices = 500_000
 
 pub const default_min_volume = 8
+
+// A map has to remember a region's cells until it has this many, or ends.
+pub const max_min_volume_with_map = 100
 
 pub type Density = u16
 
@@ -20,6 +25,7 @@ pub data Settings {
   bone: DensityRange,
   min_volume: Int = default_min_volume,  // Anything with fewer cells is a speck.
   max_air: Density? = none,  // With none, the block's surface is the top of the first slice.
+  map: MapSettings? = none,
 } where if max_air is some(air) { air < bone.low } else { true }
 
 pub data Count { regions: Int = 0, cells: Int = 0 }
@@ -37,6 +43,7 @@ pub type Scan {
   pub readonly totals: Totals,
   regions: Regions,
   tops: List<u32>,
+  skyline: Skyline?,  // Only a scan with a map has one.
   // The server doesn't keep the rest. They're only for claims to speak of the whole scan so far.
   pub readonly slices: ProofOnly<List<List<Density>>> = proof_only([]),
   pub readonly division: ProofOnly<Division> = proof_only(Division {}),
@@ -80,7 +87,8 @@ pub fn Scan.new(settings: Settings) -> Scan {
   claim result.settings == settings and result.slices.is_empty() and result.reported.is_empty()
 
   tops = List.filled(settings.grid.cell_count(), u32(0))
-  Scan { settings, totals: Totals {}, regions: Regions.new(settings.grid), tops }
+  skyline = settings.map.map(_ => Skyline.new(settings.grid, settings.min_volume))
+  Scan { settings, totals: Totals {}, regions: Regions.new(settings.grid), tops, skyline }
 }
 
 // How many regions reach the latest slice. Some may yet turn out to be specks, or join each other.
@@ -144,6 +152,13 @@ pub fn Scan.add_slice(edit self, densities: [Density]) -> List<Piece>
     fail canceled
   }
 
+  if edit @skyline is some(skyline) {
+    skyline.add_slice(@regions, z, @totals.pieces.regions) catch canceled {
+      self = Scan.new(@settings)
+      fail canceled
+    }
+  }
+
   spec step = Step { before: old @regions, slice, after: @regions }
   proof block.adding_a_slice(@division, @slices, densities, @settings, step)
   proof block.open_regions_reach_the_slice(step)
@@ -158,30 +173,45 @@ pub fn Scan.add_slice(edit self, densities: [Density]) -> List<Piece>
   pieces
 }
 
-// Returns the pieces that reach the last slice, and the scan's final totals.
-pub fn Scan.finish(take self) -> (List<Piece>, Totals) {
+// Returns the pieces that reach the last slice, the scan's final totals, and any map.
+pub fn Scan.finish(take self) -> (List<Piece>, Totals, DigMap?) fails Canceled {
   // The scan has reported and counted just the regions of its division, which Scan's first claim
   // says are the right ones for the whole block.
   spec whole = old self
-  claim sorts_out(
-    whole.division.regions(),
-    whole.settings.min_volume,
-    whole.reported + result.0,
-    result.1,
-  )
+  claim if succeeds {
+    sorts_out(
+      whole.division.regions(),
+      whole.settings.min_volume,
+      whole.reported + result.0,
+      result.1,
+    )
+  }
+
+  // Only drawing a map can be canceled.
+  claim if whole.settings.map is none { succeeds }
 
   // Every bone cell is counted exactly once, in a piece or among the specks.
-  claim result.1.pieces.cells + result.1.specks.cells == result.1.bone_cells
-  claim result.1.bone_cells == whole.totals.bone_cells
-  claim counts_report(whole.totals, result.0, result.1)
-  claim result.0 == whole.regions.open.filter(region => region.volume >= whole.settings.min_volume)
-  claim result.1.slices == whole.totals.slices
-  claim result.1.specks.regions
-    == whole.totals.specks.regions + whole.regions.open.size - result.0.size
+  claim if succeeds {
+    result.1.pieces.cells + result.1.specks.cells == result.1.bone_cells
+  }
+
+  claim if succeeds { result.1.bone_cells == whole.totals.bone_cells }
+  claim if succeeds { counts_report(whole.totals, result.0, result.1) }
+  claim if succeeds {
+    result.0 == whole.regions.open.filter(region => region.volume >= whole.settings.min_volume)
+  }
+
+  claim if succeeds { result.1.slices == whole.totals.slices }
+  claim if succeeds {
+    result.1.specks.regions == whole.totals.specks.regions + whole.regions.open.size - result.0.size
+  }
 
   var totals = @totals
   pieces = discard_specks(@regions.finish(), @settings.min_volume, edit totals)
-  (pieces, totals)
+  (some(skyline), some(wanted)) = (take @skyline, @settings.map) else return (pieces, totals, none)
+  marks = skyline.finish(@totals.pieces.regions)
+  ground = Surface { tops: @tops, slice_count: totals.slices }
+  (pieces, totals, dig_map.draw(marks, ground, @settings.grid, wanted))
 }
 
 // Counts each region as a piece or a speck, and returns the pieces.

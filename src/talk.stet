@@ -2,6 +2,7 @@
 import net
 import tasks
 import server/listener { Connection }
+import ./dig_map { DigMap }
 import ./grid { Grid }
 import ./piece { Piece }
 import ./protocol { Command, Format, Refusal }
@@ -115,8 +116,9 @@ fn run_scan(edit connection: Connection, settings: Settings, format: Format) {
     }
   }
 
-  (pieces, totals) = scan.finish()
+  (pieces, totals, map) = scan.finish() catch Canceled(_) { fail shutdown(edit connection) }
   send_pieces(edit connection, pieces, totals)
+  if map is some(drawn) { send_map(edit connection, drawn) }
   connection.send(protocol.totals_line(totals))
 }
 
@@ -149,6 +151,13 @@ fn send_pieces(edit connection: Connection, pieces: [Piece], totals: Totals) {
     connection.send(protocol.piece_line(first_id + at, piece))
 
     // There may be millions, and a send to a fast reader never waits.
+    stop_if_canceled(edit connection)
+  }
+}
+
+fn send_map(edit connection: Connection, map: DigMap) {
+  for row in 0..map.rows.size {
+    connection.send(protocol.map_line(map, row))
     stop_if_canceled(edit connection)
   }
 }
