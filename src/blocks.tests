@@ -12,6 +12,8 @@ pub data Block {
   bone_high: Int,
   max_air: Int?,
   min_volume: Int?,
+  map: Int? = none,
+  margin: Int? = none,
 }
 
 // Air is 0 or 1, bone is 3 or 4, and the rest is rock.
@@ -65,6 +67,14 @@ pub fn varied_block(seed: u32, format: Format, max_side: Int) -> Block {
   Block { width, height, densities, bone_low, bone_high, max_air, min_volume }
 }
 
+// The same block, with a map. Its squares and its margin are usually small enough to tell apart.
+pub fn Block.with_map(self, seed: u32) -> Block {
+  var rng = random.new(~seed)
+  map = pick(edit rng, 1, if rng.chance(0.9) { 4 } else { 4096 })
+  margin = pick(edit rng, 0, if rng.chance(0.9) { 3 } else { 100 })
+  Block { ..self, map, margin: if rng.chance(0.8) { margin } else { none } }
+}
+
 // A number from `low` to `high`, which is often one of those two.
 fn pick(edit rng: random.Rng, low: Int, high: Int) -> Int {
   match rng.below(8) {
@@ -83,6 +93,8 @@ pub fn Block.requests(self, format: Format) -> List<List<u8>> {
   var command = "scan width={@width} height={@height} bone={@bone_low}..{@bone_high}"
   if @max_air is some(air) { command.add(" max_air={air}") }
   if @min_volume is some(volume) { command.add(" min_volume={volume}") }
+  if @map is some(side) { command.add(" map={side}") }
+  if @margin is some(cells) { command.add(" margin={cells}") }
   var requests: List<List<u8>> = ["{command} format={format.name}\n".into_bytes()]
   for rows in @densities {
     var bytes = copy "slice\n".bytes
@@ -131,6 +143,41 @@ fn Block.describe(self, cells: [Cell]) -> Text {
   "volume={cells.size} x={box[0]} y={box[1]} z={box[2]} center={center.join(",")} depth={depth}"
 }
 
+// The entry of the square that begins at (left, front), from every pair of a column and a cell.
+fn Block.entry(self, left: Int, front: Int, side: Int, pieces: [List<Cell>]) -> Text {
+  margin = @margin else 0
+  var has_surface = false, allowances = List<(Int, Int)>()
+  for y in front..min(front + side, @height) {
+    for x in left..min(left + side, @width) {
+      top = @densities.find_where(rows => rows[y][x] > (@max_air else -1)) else continue
+      has_surface = true
+      for at, cells in pieces {
+        for cell in cells {
+          if (cell.x - x).abs() <= margin and (cell.y - y).abs() <= margin {
+            allowances.push((cell.z - margin - top, at + 1))
+          }
+        }
+      }
+    }
+  }
+
+  if not has_surface { return "." }
+  (least, id) = allowances.min() else return "-"
+  "{max(least, 0)}:{id}"
+}
+
+fn Block.map_lines(self, pieces: [List<Cell>]) -> Text {
+  side = @map else return ""
+  var lines = ""
+  for y in 0..@height by side {
+    lines.add("map y={y}..{min(y + side - 1, @height - 1)}")
+    for x in 0..@width by side { lines.add(" {@entry(x, y, side, pieces)}") }
+    lines.add("\n")
+  }
+
+  lines
+}
+
 pub fn Block.expected_reply(self) -> Text { @expected_replies().join("") }
 
 // The reply to each of `requests`.
@@ -154,6 +201,7 @@ pub fn Block.expected_replies(self) -> List<Text> {
         .count(cells => flood_fill.last_slice(cells) == z)
       reply.add("ok z={z} open={open}\n")
     } else {
+      reply.add(@map_lines(pieces))
       reply.add("done slices={z} bone_cells={bone.size}")
       reply.add(" pieces={pieces.size} piece_cells={pieces.sum(cells => cells.size)}")
       reply.add(" specks={specks.size} speck_cells={specks.sum(cells => cells.size)}\n")

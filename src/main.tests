@@ -276,3 +276,36 @@ test "a client that goes wrong between another's slices doesn't change its repli
     }
   })
 }
+
+// ## Maps of whole scans
+
+test "a random block's map agrees with trying every column against every cell" with scenarios {
+  with_server(() => {
+    for seed in 0..300 {
+      block = small_block(u32(seed)).with_map(u32(seed))
+      expect send("a", block.request(:u8)) == block.expected_reply()
+    }
+  })
+}
+
+test "so does a wide block's, and asking for it changes no other line" (seed: u32) with scenarios {
+  with_server(() => {
+    block = varied_block(seed, :u16le, max_side: 40)
+    mapped = block.with_map(seed)
+    reply = send("a", mapped.request(:u16le))
+    expect reply == mapped.expected_reply()
+    expect reply.lines().filter(line => not line.starts_with("map "))
+      == send("a", block.request(:u16le)).lines()
+  })
+}
+
+test "clients that ask for maps at once each get their own" (seed: u32) with scenarios {
+  with_server(() => {
+    _ = simulate(only: [], () => tasks.map_index(3, client => {
+      own_seed = seed +% u32(client)
+      block = varied_block(own_seed, :u8, max_side: 8).with_map(own_seed)
+      replies = block.requests(:u8).map(request => send("client-{client}", request))
+      expect replies == block.expected_replies()
+    }))
+  })
+}
