@@ -2,21 +2,39 @@
 // begins, so that another client's scan can't make it run out after hours of slices.
 import runtime
 import server/slots
-import ./grid { Grid }
+import ./scan { Settings }
+import ./skyline
 
 // The worst slices are checkerboards, where every other cell is a piece. A piece takes 64 bytes,
 // and there are three lists of them (open, next and ended), each with up to twice the room that it
 // uses. That's 192 bytes a cell, and the grids of labels, densities and so on take under 32 more.
 const max_bytes_per_cell = 224
 
+// A map adds a mark, a label and a flag for each column, and a fate for each region. It's drawn in
+// the room that the regions leave at the end.
+const map_bytes_per_cell = 32
+
+// A candidate takes 12 bytes, in a list with up to twice the room that it uses.
+const bytes_per_candidate = 24
+
 const max_wait = 5s
+
+fn bytes_needed(settings: Settings) -> Size {
+  var per_cell = max_bytes_per_cell
+  if settings.map is not none {
+    per_cell += map_bytes_per_cell
+    per_cell += bytes_per_candidate * skyline.max_candidates(settings.min_volume)
+  }
+
+  per_cell * settings.grid.cell_count()
+}
 
 // Runs a scan once there's room for it, and returns false if there wasn't any in time. Scans get
 // half of the process's memory, and one address gets half of that. A larger scan is let in as its
 // address's only one, or the server's, since real slices need a fraction of what the worst do.
-pub fn run_when_free<E>(grid: Grid, run_scan: fn() fails E) -> Bool fails E {
+pub fn run_when_free<E>(settings: Settings, run_scan: fn() fails E) -> Bool fails E {
   budget = (runtime.read(:memory_limit) else Size.largest()) / 2
-  bytes = max_bytes_per_cell * grid.cell_count()
+  bytes = bytes_needed(settings)
   ran = slots.run_when_free_by_size(
     "scans",
     bytes,

@@ -44,7 +44,7 @@ fn serve_scans(edit connection: Connection) {
     :scan(settings, format) = read_command(edit connection)
       else fail Refusal { problem: :bad_command, detail: "no scan has begun" }
     connection.flush()  // The last scan's results shouldn't wait for this one's room.
-    has_run = room.run_when_free(settings.grid, () => {
+    has_run = room.run_when_free(settings, () => {
       // A client that has only stopped sending can still read why it got no totals.
       run_scan(edit connection, settings, format) catch listener.EndReason(:closed) {
         fail Refusal { problem: :unfinished, detail: "the input stopped before the scan's end" }

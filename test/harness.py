@@ -44,3 +44,9 @@ def talk(requests):
 
         threading.Thread(target=write, daemon=True).start()
         return connection.makefile().read().splitlines()
+
+
+def checkerboards(side):
+    """Two slices whose bone cells touch nothing, which is the most that a scan can hold."""
+    even, odd = b"\1\0" * (side // 2), b"\0\1" * (side // 2)
+    return [(even + odd) * (side // 2), (odd + even) * (side // 2)]

@@ -2,13 +2,7 @@
 """Tries the built server on what a simulation can't show: real sockets, sizes and memory."""
 from concurrent.futures import ThreadPoolExecutor
 
-from harness import connect, scan, server, talk
-
-
-def checkerboards(side):
-    """Two slices whose bone cells touch nothing, which is the most that a scan can hold."""
-    even, odd = b"\1\0" * (side // 2), b"\0\1" * (side // 2)
-    return [(even + odd) * (side // 2), (odd + even) * (side // 2)]
+from harness import checkerboards, connect, scan, server, talk
 
 
 def largest_slices_in_each_format():
