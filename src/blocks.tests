@@ -67,6 +67,29 @@ pub fn varied_block(seed: u32, format: Format, max_side: Int) -> Block {
   Block { width, height, densities, bone_low, bone_high, max_air, min_volume }
 }
 
+// A block whose bone is sparse and lies deep, so that a wide margin still leaves rock to take off.
+pub fn buried_block(seed: u32) -> Block {
+  var rng = random.new(seed)
+  width = 1 + rng.below(12)
+  height = 1 + rng.below(12)
+  percent = 1 + rng.below(20)
+  tops =
+    List.filled_by(width * height, _ => if rng.chance(0.1) { rng.below(24) } else { rng.below(4) })
+  densities = List.filled_by(16, z => List.filled_by(height, y => List.filled_by(width, x => {
+    if z < tops[y * width + x] { 0 } else if z >= 10 and rng.below(100) < percent { 3 } else { 2 }
+  })))
+
+  Block {
+    width,
+    height,
+    densities,
+    bone_low: 3,
+    bone_high: 3,
+    max_air: 0,
+    min_volume: 1 + rng.below(4),
+  }
+}
+
 // The same block, with a map. Its squares and its margin are usually small enough to tell apart.
 pub fn Block.with_map(self, seed: u32) -> Block {
   var rng = random.new(~seed)

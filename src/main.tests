@@ -1,7 +1,7 @@
 // These tests run the real main on a simulated network and clock.
 import tasks
 import server/scenarios { checkpoint, close, send_sigterm, wait, write_bytes }
-import ./blocks { small_block, varied_block }
+import ./blocks { buried_block, small_block, varied_block }
 import ./protocol { Format }
 
 fn with_server(scenario: fn()) {
@@ -282,8 +282,10 @@ test "a client that goes wrong between another's slices doesn't change its repli
 test "a random block's map agrees with trying every column against every cell" with scenarios {
   with_server(() => {
     for seed in 0..300 {
-      block = small_block(u32(seed)).with_map(u32(seed))
-      expect send("a", block.request(:u8)) == block.expected_reply()
+      for plain in [small_block(u32(seed)), buried_block(u32(seed))] {
+        block = plain.with_map(u32(seed))
+        expect send("a", block.request(:u8)) == block.expected_reply()
+      }
     }
   })
 }

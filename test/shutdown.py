@@ -3,12 +3,15 @@
 import contextlib
 import os
 import time
+from concurrent.futures import ThreadPoolExecutor
+from itertools import takewhile
 
 from harness import connect, server
 
 GOODBYE = "error shutdown the server is stopping"
 GRACE = 3  # The seconds that a connection gets after SIGTERM, before it's canceled.
 DEADLINE = 4.5  # The seconds that the whole shutdown may take.
+MAX_WAIT = 1  # The seconds that one client's map may keep another waiting.
 
 
 def last_lines(replies):
@@ -71,6 +74,43 @@ def shutdown_with_more_work_than_time():
         assert took < DEADLINE, took
 
 
+def shutdown_during_the_largest_map():
+    # The map takes seconds. First it's drawn beside another client, and then with no time left.
+    begin = b"scan width=4096 height=4096 bone=1..1 format=u8 map=1 margin=100\nslice\n" + b"\1" * (4096 * 4096)
+    with server_on_one_core(memory="16G") as process, connect() as connection, connect("127.0.0.2") as neighbor:
+        replies, neighbor_replies = connection.makefile(), neighbor.makefile()
+        neighbor.sendall(b"scan width=1 height=1 bone=1..1\n")
+        assert neighbor_replies.readline() == "ready\n"
+
+        def count_map_lines():
+            connection.sendall(begin + b"end\n")
+            return sum(line.startswith("map ") for line in takewhile(lambda line: line[:4] != "done", replies))
+
+        with ThreadPoolExecutor(1) as pool:
+            line_count = pool.submit(count_map_lines)
+            while not line_count.done():
+                sent_at = time.monotonic()
+                neighbor.sendall(b"slice\n0\n")
+                assert neighbor_replies.readline().startswith("ok ")
+                waited = time.monotonic() - sent_at
+                assert waited < MAX_WAIT, waited
+                time.sleep(0.01)
+        assert line_count.result() == 4096
+
+        connection.sendall(begin)
+        assert [replies.readline(), replies.readline()] == ["ready\n", "ok z=0 open=1\n"]
+        connection.sendall(b"slice\n" + b"\0" * (4096 * 4096 - 1))
+        process.terminate()
+        stopped_at = time.monotonic()
+        time.sleep(GRACE - 0.4)
+        connection.sendall(b"\0end\n")
+        lines = last_lines(replies)
+        assert lines[-1] == GOODBYE and not any(line.startswith("done ") for line in lines), lines[-1]
+        process.wait(20)
+        took = time.monotonic() - stopped_at
+        assert took < DEADLINE, took
+
+
 def shutdown_wherever_a_client_waits():
     small = b"scan width=2 height=1 bone=1..1 min_volume=1 format=u8\n"
     large = b"scan width=700 height=700 bone=1..1\n"  # An address has room for just one of these.
@@ -95,3 +135,4 @@ def shutdown_wherever_a_client_waits():
 shutdown_wherever_a_client_waits()
 shutdown_during_a_large_slice()
 shutdown_with_more_work_than_time()
+shutdown_during_the_largest_map()

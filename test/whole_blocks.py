@@ -2,7 +2,9 @@
 """Compares every reply with a flood fill, for large blocks that clients send at the same time."""
 import random
 import struct
+from collections import defaultdict
 from concurrent.futures import ThreadPoolExecutor
+from itertools import product
 
 from harness import scan, server
 
@@ -10,12 +12,13 @@ from harness import scan, server
 class Block:
     """Random bone, rock and cavities, under an uneven top that's up to `relief` slices down."""
 
-    def __init__(self, seed, width, height, slice_count, format, relief=4):
+    def __init__(self, seed, width, height, slice_count, format, relief=4, side=None, margin=0):
         rng = random.Random(seed)
         densest = 255 if format == "u8" else 65535
         self.air, self.low, self.high = sorted(rng.sample(range(0, densest, 2), 3))
         self.min_volume = rng.randint(1, 6)
         self.width, self.height, self.format = width, height, format
+        self.side, self.margin = side, margin
         air, bone = (0, self.air), (self.low, self.high)
         # Pieces are most tangled when about a third of the block is bone.
         kinds = [bone, bone, air, (self.air + 1, self.low - 1), (self.high + 1, densest), (densest, densest)]
@@ -30,7 +33,7 @@ class Block:
         return (
             f"width={self.width} height={self.height} bone={self.low}..{self.high} "
             f"max_air={self.air} min_volume={self.min_volume} format={self.format}"
-        )
+        ) + (f" map={self.side} margin={self.margin}" if self.side else "")
 
     def encoded(self, densities):
         if self.format == "text":
@@ -54,6 +57,7 @@ class Block:
             ending_at[cells[0][2]].append(cells)
 
         lines, pieces, specks = ["ready"], [], []
+        piece_cells = defaultdict(list)
         for z, regions in enumerate(ending_at):
             lines.append(f"ok z={z}")
             for cells in regions:
@@ -62,11 +66,40 @@ class Block:
                 else:
                     pieces.append(len(cells))
                     lines.append(f"piece id={len(pieces)} {describe(cells, surface)}")
+                    for x, y, level in cells:
+                        piece_cells[x, y].append((level, len(pieces)))
 
+        if self.side:
+            lines += self.map_lines(piece_cells, surface)
         return lines + [
             f"done slices={len(self.slices)} bone_cells={len(bone)} pieces={len(pieces)} "
             f"piece_cells={sum(pieces)} specks={len(specks)} speck_cells={sum(specks)}"
         ]
+
+    def map_lines(self, piece_cells, surface):
+        """`piece_cells` has the z and the id of each column's cells of pieces."""
+
+        def near(at, size):
+            return range(max(at - self.margin, 0), min(at + self.margin + 1, size))
+
+        def entry(columns):
+            allowances = [
+                (z - self.margin - surface[x, y], id)
+                for x, y in columns
+                for other in product(near(x, self.width), near(y, self.height))
+                for z, id in piece_cells[other]
+            ]
+            if not allowances:
+                return "-" if columns else "."
+            least, id = min(allowances)
+            return f"{max(least, 0)}:{id}"
+
+        def squares(size):
+            return [range(first, min(first + self.side, size)) for first in range(0, size, self.side)]
+
+        for ys in squares(self.height):
+            entries = [entry([at for at in product(xs, ys) if at in surface]) for xs in squares(self.width)]
+            yield f"map y={ys[0]}..{ys[-1]} {' '.join(entries)}"
 
 
 def flood_fill(bone):
@@ -111,6 +144,10 @@ blocks = [
     Block(6, 40, 41, 60, "u16le", relief=20),
     Block(7, 7, 6, 900, "u8", relief=600),
     Block(8, 2, 1, 140_000, "u16le", relief=140_000),
+    Block(9, 4096, 5, 6, "u8", side=1),
+    Block(10, 5, 4096, 6, "u8", side=2),
+    Block(11, 150, 140, 7, "u16le", side=1, margin=1),
+    Block(12, 7, 6, 900, "text", relief=600, side=1, margin=1),
 ]
 
 # All of this is worked out first, so that the scans overlap.
