@@ -64,7 +64,7 @@ Commands and replies are lines of text. You needn't wait for a reply before you 
 | `scan NAME=VALUE …` | `ready` |
 | `slice`, and then its densities, row by row | A `piece` line for each piece that this slice doesn't continue. Then `ok`, with the slice's number and how many regions are still open |
 | `slice bytes=N`, and then N bytes of raw densities | The same, or `error bad_slice` if N isn't the size of a slice |
-| `end` | A `piece` line for each piece that reaches the last slice. Then `done`, with the totals |
+| `end` | A `piece` line for each piece that reaches the last slice. Then any `map` lines, and then `done`, with the totals |
 
 | Setting | Meaning | Default |
 |-|-|-|
@@ -73,6 +73,8 @@ Commands and replies are lines of text. You needn't wait for a reply before you 
 | `min_volume` | A finished region with fewer cells is a speck, which is counted but not described | 8 |
 | `max_air` | The highest density that isn't part of the block. It has to be below `bone` | Nothing is air |
 | `format` | `text` is a line of numbers for each row. `u8` and `u16le` are one or two raw bytes for each cell, with nothing between or after the rows | `text` |
+| `map` | Asks for a map, in squares of this many columns each way, from 1 to 4096. `min_volume` may then be at most 100 | No map |
+| `margin` | How many cells of rock the map leaves above and beside each piece, from 0 to 100. It needs `map` | 0 |
 
 Slices are level, and go from the top down. Two cells touch if they share a face. All measurements are in cells, counted from 0: x along a row, y across the rows and z down the slices.
 - `volume` is the number of cells, and `x`, `y` and `z` are the bounding box, including both ends.
@@ -84,6 +86,30 @@ A problem gets `error CODE explanation`, and the connection is closed. The codes
 **Give each raw slice its real size in `bytes`.** After a plain `slice`, the server can't tell where your data ends. It fills up a short slice with whatever you send next, and may then report pieces that are wrong.
 
 A typical slice takes about 10 ns and 15 bytes for each cell, and the worst about ten times that, plus the time to send its pieces. Set `STET_MEMORY`, as in `STET_MEMORY=8G`, to limit the server's memory.
+
+## A map of how deep to dig
+A map divides the block into squares, from x=0 and y=0, and says how much rock you can take off each with a coarse tool. Squares at the far edges may be smaller. Add `map=1` to the first scan above, and these lines come just before `done`:
+
+    map y=0..0 2:1 3:1 1:1 - -
+    map y=1..1 - - - - -
+
+Each line is a row of squares, with an entry for each square from x=0 up.
+
+| Entry | Meaning |
+|-|-|
+| `D:ID` | You can take D cells off each of the square's columns, straight down from that column's own surface. Piece ID is what stops you there |
+| `-` | No piece is in the way, in the slices that were sent |
+| `.` | No column in the square has a surface, since it's all air |
+
+So there are 2, 3 and 1 cells of rock over piece 1. With `map=2 margin=1`, the squares are 2 by 2, and one cell of rock is left above and beside the piece:
+
+    map y=0..1 1:1 0:1 -
+
+To be exact, each of a square's columns that has a surface is paired with each cell of a piece that's at most `margin` from it in both x and y, in whatever square. The pair allows the cell's z, less `margin`, less the z of the column's surface. Cavities count as rock. D is the least allowance, and ID is the piece that sets it, or the lowest id in a tie. A negative D is then written as 0.
+
+**Specks aren't on the map, so bone that falls into specks isn't protected, unless `min_volume=1`.** The speck at x=4, y=1 above lies under a `-`. A bone that's one cell thick and runs diagonally falls apart into specks, since only faces touch.
+
+A scan that's broken off gets no map. A map typically adds about 30 bytes for each cell of a slice, and on the largest slices it takes a few seconds to draw.
 
 ## What's proved
 These hold for a whole scan of any size, with any settings, after each slice and at its end. src/block.stet defines their terms, and the claims are in src/scan.stet.
@@ -99,6 +125,7 @@ The proofs begin with the settings, commands and densities as they were read, an
 
 These are only tested:
 - Reading commands and densities, and writing and sending replies, including the pieces' ids and order, and the numbers in `ok`. Replies are compared with a flood fill of random blocks in each format, with densities up to 65535. The largest are 4096 cells wide or high, or 140,000 deep, and for those the number of open regions isn't compared.
+- Maps. They're compared with trying every column against every cell, on random blocks.
 - That a slice which stops partway isn't used. The input is cut at each byte after a small scan has begun, and the commands above are run on folders where one file is too short or too long.
 - That clients don't affect each other's results. They scan different blocks with different settings at once, and beside others that fail or leave.
 - That a shutdown is announced, and doesn't wait for a large slice.
