@@ -121,12 +121,16 @@ These hold for a whole scan of any size, with any settings, after each slice and
 - A connection's scan has the settings that were read, and gets each slice that was read, once. The slice's pieces are described before the next command is read, and `done` is written from that scan's totals.
 - A connection describes just the pieces that its scan finds, each once unless it's cut off first. It describes those that are still open only after it has read `end`, so a scan that's broken off reports none of them.
 
+A map is proved only from the point where each column's surface and highest cell of a piece have been found. src/dig_map_spec.stet has the terms.
+- It has an entry for each square, and each entry is just what the rule above gives for those cells, including ties, `-` and `.`.
+- Taking D cells off a column stays more than `margin` above each such cell that's within `margin` of it in x and y. Under `-`, there's none that near.
+
 The proofs begin with the settings, commands and densities as they were read, and stop at the numbers that a reply is written from. They cover the calls that finish, and rely on the claims of Stet's own libraries. Indexes and overflow are checked at run time, where a failure would end just that connection.
 
 These are only tested:
 - Reading commands and densities, and writing and sending replies, including the pieces' ids and order, and the numbers in `ok`. Replies are compared with a flood fill of random blocks in each format, with densities up to 65535. The largest are 4096 cells wide or high, or 140,000 deep, and for those the number of open regions isn't compared.
-- Maps. They're compared with trying every column against every cell, on random blocks.
+- Finding each column's highest cell of a piece, and that piece's id, and handing those and the surface to the map. Whole maps of random blocks are compared with trying every column against every cell, and the other lines with those of a scan that has no map.
 - That a slice which stops partway isn't used. The input is cut at each byte after a small scan has begun, and the commands above are run on folders where one file is too short or too long.
 - That clients don't affect each other's results. They scan different blocks with different settings at once, and beside others that fail or leave.
-- That a shutdown is announced, and doesn't wait for a large slice.
-- That the largest scans don't overflow, and that memory doesn't grow with the number of slices or pieces.
+- That a shutdown is announced, and doesn't wait for a large slice or map, and that a map doesn't hold up other clients.
+- That the largest scans don't overflow, and that memory doesn't grow with the number of slices or pieces, with or without a map.

@@ -1,4 +1,6 @@
 // Draws the map of how much rock can be taken off each square of a block.
+part dig_map_spec, proofs/dig_map
+
 import tasks
 import ./grid { Grid, Side }
 import ./regions { Canceled }
@@ -27,21 +29,52 @@ pub fn draw(take marks: List<Mark?>, surface: Surface, grid: Grid, settings: Map
     fails Canceled {
   require marks.size == surface.tops.size == grid.cell_count()
 
-  strips = spread_along_y(marks, grid, settings.margin)
+  spec site = Site {
+    marks: old marks,
+    tops: surface.tops,
+    slice_count: surface.slice_count,
+    grid,
+    settings,
+  }
+
+  claim if succeeds { result.is_right_for(site) }
+
+  strips = spread_along_y(marks, grid, settings.margin, proof_only(site))
   var rows = List<List<Entry>>()
   for row in 0..grid.height.ceil_div(settings.side) {
-    rows.push(draw_row(row, strips, surface, grid, settings))
+    invariant rows.size == row and every done, entries in rows { site.has_row(done, entries) }
+
+    rows.push(draw_row(row, strips, surface, grid, settings, proof_only(site)))
   }
 
   DigMap { grid, side: settings.side, rows }
 }
 
 // Returns a strip for each x, with the highest mark that's within `margin` of each y.
-fn spread_along_y(take marks: List<Mark?>, grid: Grid, margin: Margin) -> List<List<Mark?>> {
+fn spread_along_y(
+  take marks: List<Mark?>,
+  grid: Grid,
+  margin: Margin,
+  site: ProofOnly<Site>,
+) -> List<List<Mark?>> {
+  proved require site.grid == grid, site.settings.margin == margin
+  proved require site.marks == marks
+  claim if succeeds { result.size == grid.width and site.has_strips(result) }
+
   var strips = List<List<Mark?>>()
   for x in 0..grid.width {
+    invariant strips.size == x and site.has_strips(strips)
+
     if not tasks.yield_now() { fail Canceled {} }
-    strips.push(spread(List.filled_by(grid.height, y => marks[y * grid.width + x]), margin))
+    line = List.filled_by(grid.height, y => marks[y * grid.width + x])
+    proof marks_make_a_strip(site, marks, line, x)
+    strip = spread(line, margin)
+    prove every y, found in strip { site.has_highest(found, Column { x, y }, 0, margin) } by {
+      spreading_along_y(site, line, found, Column { x, y }, margin)
+    }
+
+    prove site.has_strip(strip, x, margin)
+    strips.push(strip)
   }
 
   strips
@@ -53,23 +86,95 @@ fn draw_row(
   surface: Surface,
   grid: Grid,
   settings: MapSettings,
+  site: ProofOnly<Site>,
 ) -> List<Entry> {
+  proved require site.grid == grid, site.settings == settings
+  proved require site.tops == surface.tops, site.slice_count == surface.slice_count
+  proved require strips.size == grid.width, site.has_strips(strips)
+  claim if succeeds { site.has_row(row, result) }
+
   MapSettings { side, margin } = settings
   var squares = List.filled(grid.width.ceil_div(side), Square {})
-  for y in row * side..min((row + 1) * side, grid.height) {
+  first = row * side
+  end = min((row + 1) * side, grid.height)
+  prove every at, square in squares {
+    site.has_square(square, row, at, Column { x: 0, y: first })
+  } by {
+    square_begins_empty(site, row, at)
+  }
+
+  for y in first..end {
+    invariant site.has_squares(squares, row, Column { x: 0, y })
+
     if not tasks.yield_now() { fail Canceled {} }
-    nearest = spread(strips.map(strip => strip[y]), margin)
-    for x in 0..grid.width {
-      top = surface.tops[y * grid.width + x]
-      if top < surface.slice_count {
-        allowance = nearest[x].map(mark => Mark { level: mark.level - margin - top, id: mark.id })
-        edit square = squares[x / side]
-        square = Square { has_surface: true, least: higher(square.least, allowance) }
+    line = strips.map(strip => strip[y])
+    prove every x, mark in line { site.has_highest(mark, Column { x, y }, 0, margin) } by {
+      prove site.has_strip(strips[x], x, margin)
+    }
+
+    nearest = spread(line, margin)
+    prove every x, found in nearest {
+      site.has_highest(found, Column { x, y }, margin, margin)
+    } by {
+      spreading_along_x(site, line, found, Column { x, y }, margin)
+    }
+
+    prove y / side == row
+    add_columns(edit squares, y, nearest, surface, settings, site)
+  }
+
+  entries = squares.map(square => square.entry())
+  prove every at, entry in entries { site.has_entry(row, at, entry) } by {
+    ending_a_square(site, squares[at], row, at, max(first, end))
+  }
+
+  entries
+}
+
+// Adds each column at this `y` to its square. `nearest` has the highest mark within its margin.
+fn add_columns(
+  edit squares: [Square],
+  y: Size,
+  nearest: [Mark?],
+  surface: Surface,
+  settings: MapSettings,
+  site: ProofOnly<Site>,
+) {
+  spec row = y / settings.side
+  proved require site.settings == settings, y < site.grid.height
+  proved require site.tops == surface.tops, site.slice_count == surface.slice_count
+  proved require site.has_nearest(nearest, y), site.has_squares(squares, row, Column { x: 0, y })
+  claim site.has_squares(squares, row, Column { x: 0, y: y + 1 })
+
+  MapSettings { side, margin } = settings
+  for x, found in nearest {
+    invariant site.has_squares(squares, row, Column { x, y })
+
+    spec before = squares
+    top = surface.tops[y * nearest.size + x]
+    prove top == site.top(Column { x, y })
+    allowance = found.map(mark => Mark { level: mark.level - margin - top, id: mark.id })
+    if top < surface.slice_count {
+      edit square = squares[x / side]
+      square = Square { has_surface: true, least: higher(square.least, allowance) }
+    }
+
+    prove every at, square in squares {
+      site.has_square(square, row, at, Column { x: x + 1, y })
+    } by {
+      if at == x / side and top < surface.slice_count {
+        adding_a_column(site, before[at], row, at, Column { x, y }, found, allowance)
+      } else {
+        passing_a_column(site, square, row, at, Column { x, y })
       }
     }
   }
 
-  squares.map(square => square.entry())
+  prove every at, square in squares {
+    site.has_square(square, row, at, Column { x: 0, y: y + 1 })
+  } by {
+    ending_a_line(site, square, row, at, y)
+  }
 }
 
 // `least` is the least allowance of the square's columns, which may be negative.
@@ -82,14 +187,23 @@ fn Square.entry(self) -> Entry {
 
 // Gives each place in a line the highest mark that's within `margin` of it. Each pass joins three
 // neighboring spans into one, so the widest margin takes five.
-fn spread(take line: List<Mark?>, margin: Margin) -> List<Mark?> {
-  var spans = line, reach = 0
+fn spread(line: [Mark?], margin: Margin) -> List<Mark?> {
+  claim is_spread(result, line, margin)
+
+  var spans = copy line, reach = 0
   while reach < margin {
+    invariant 0 <= reach <= margin and is_spread(spans, line, reach)
+
+    spec before = spans
     step = min(2 * reach + 1, margin - reach)
     last = spans.size - 1
     spans = List.filled_by(spans.size, at => {
       higher(spans[at], higher(spans[max(at - step, 0)], spans[min(at + step, last)]))
     })
+
+    prove every at, found in spans { is_highest_near(found, line, at, reach + step) } by {
+      three_spans_join(before, line, reach, step, at)
+    }
 
     reach += step
   }
