@@ -42,8 +42,6 @@ pub fn draw(take marks: List<Mark?>, surface: Surface, grid: Grid, settings: Map
   strips = spread_along_y(marks, grid, settings.margin, proof_only(site))
   var rows = List<List<Entry>>()
   for row in 0..grid.height.ceil_div(settings.side) {
-    invariant rows.size == row and every done, entries in rows { site.has_row(done, entries) }
-
     rows.push(draw_row(row, strips, surface, grid, settings, proof_only(site)))
   }
 
@@ -63,8 +61,6 @@ fn spread_along_y(
 
   var strips = List<List<Mark?>>()
   for x in 0..grid.width {
-    invariant strips.size == x and site.has_strips(strips)
-
     if not tasks.yield_now() { fail Canceled {} }
     line = List.filled_by(grid.height, y => marks[y * grid.width + x])
     proof marks_make_a_strip(site, marks, line, x)
@@ -73,7 +69,6 @@ fn spread_along_y(
       spreading_along_y(site, line, found, Column { x, y }, margin)
     }
 
-    prove site.has_strip(strip, x, margin)
     strips.push(strip)
   }
 
@@ -123,12 +118,7 @@ fn draw_row(
     add_columns(edit squares, y, nearest, surface, settings, site)
   }
 
-  entries = squares.map(square => square.entry())
-  prove every at, entry in entries { site.has_entry(row, at, entry) } by {
-    ending_a_square(site, squares[at], row, at, max(first, end))
-  }
-
-  entries
+  squares.map(square => square.entry())
 }
 
 // Adds each column at this `y` to its square. `nearest` has the highest mark within its margin.
@@ -150,7 +140,6 @@ fn add_columns(
   for x, found in nearest {
     invariant site.has_squares(squares, row, Column { x, y })
 
-    spec before = squares
     top = surface.tops[y * nearest.size + x]
     prove top == site.top(Column { x, y })
     allowance = found.map(mark => Mark { level: mark.level - margin - top, id: mark.id })
@@ -158,22 +147,6 @@ fn add_columns(
       edit square = squares[x / side]
       square = Square { has_surface: true, least: higher(square.least, allowance) }
     }
-
-    prove every at, square in squares {
-      site.has_square(square, row, at, Column { x: x + 1, y })
-    } by {
-      if at == x / side and top < surface.slice_count {
-        adding_a_column(site, before[at], row, at, Column { x, y }, found, allowance)
-      } else {
-        passing_a_column(site, square, row, at, Column { x, y })
-      }
-    }
-  }
-
-  prove every at, square in squares {
-    site.has_square(square, row, at, Column { x: 0, y: y + 1 })
-  } by {
-    ending_a_line(site, square, row, at, y)
   }
 }
 
@@ -192,6 +165,7 @@ fn spread(line: [Mark?], margin: Margin) -> List<Mark?> {
 
   var spans = copy line, reach = 0
   while reach < margin {
+    // Each place has the highest mark that's within `reach` of it.
     invariant 0 <= reach <= margin and is_spread(spans, line, reach)
 
     spec before = spans

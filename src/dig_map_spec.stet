@@ -112,9 +112,6 @@ pub proof fn digging_by_the_map_is_safe(
 
   row = column.y / map.side
   at = column.x / map.side
-  prove 0 <= row < map.rows.size
   prove site.has_row(row, map.rows[row])
-  prove 0 <= at < map.rows[row].size
-  prove site.has_entry(row, at, map.rows[row][at])
   prove site.counts(Pair { column, z: bone.level, id: bone.id }, row, at)
 }

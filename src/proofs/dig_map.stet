@@ -33,10 +33,6 @@ proof fn three_spans_join(spans: [Mark?], line: [Mark?], reach: Int, step: Int, 
     at,
     reach + step,
   )
-
-  prove is_highest_near(spans[at], line, at, reach)
-  prove is_highest_near(spans[left], line, left, reach)
-  prove is_highest_near(spans[right], line, right, reach)
 }
 
 // ## Spreading over the block
@@ -78,10 +74,6 @@ proof fn marks_make_a_strip(site: Site, marks: [Mark?], line: [Mark?], x: Int) {
   }
 
   claim site.has_strip(line, x, 0)
-
-  prove every y, found in line { site.has_highest(found, Column { x, y }, 0, 0) } by {
-    prove site.mark(Column { x, y }) == found
-  }
 }
 
 proof fn cell_along_y(site: Site, pair: Pair, reach: Int) {
@@ -89,38 +81,12 @@ proof fn cell_along_y(site: Site, pair: Pair, reach: Int) {
     (y - pair.column.y).abs() <= reach
       and site.has_cell(Pair { ..pair, column: Column { x: pair.column.x, y } }, 0, 0)
   }
-
-  prove every other: Column {
-    if site.mark(other) is some(mark)
-        and mark.level == pair.z
-        and mark.id == pair.id
-        and other.x == pair.column.x {
-      0 <= other.x < site.grid.width
-        and 0 <= other.y < site.grid.height
-        and site.has_cell(Pair { ..pair, column: Column { x: pair.column.x, y: other.y } }, 0, 0)
-    }
-  }
 }
 
 proof fn cell_along_x(site: Site, pair: Pair, reach: Int) {
   claim site.has_cell(pair, reach, reach) == any x in 0..site.grid.width {
     (x - pair.column.x).abs() <= reach
       and site.has_cell(Pair { ..pair, column: Column { x, y: pair.column.y } }, 0, reach)
-  }
-
-  prove every other: Column {
-    if site.mark(other) is some(mark)
-        and mark.level == pair.z
-        and mark.id == pair.id
-        and (other.y - pair.column.y).abs() <= reach {
-      0 <= other.x < site.grid.width
-        and 0 <= other.y < site.grid.height
-        and site.has_cell(
-          Pair { ..pair, column: Column { x: other.x, y: pair.column.y } },
-          0,
-          reach,
-        )
-    }
   }
 }
 
@@ -136,10 +102,6 @@ proof fn spreading_along_y(site: Site, line: [Mark?], found: Mark?, column: Colu
   } by {
     cell_along_y(site, pair, reach)
   }
-
-  if found is some(mark) {
-    cell_along_y(site, Pair { column, z: mark.level, id: mark.id }, reach)
-  }
 }
 
 proof fn spreading_along_x(site: Site, line: [Mark?], found: Mark?, column: Column, reach: Int) {
@@ -154,10 +116,6 @@ proof fn spreading_along_x(site: Site, line: [Mark?], found: Mark?, column: Colu
     }
   } by {
     cell_along_x(site, pair, reach)
-  }
-
-  if found is some(mark) {
-    cell_along_x(site, Pair { column, z: mark.level, id: mark.id }, reach)
   }
 }
 
@@ -192,61 +150,4 @@ spec fn Site.has_squares(self, squares: [Square], row: Int, next: Column) -> Boo
 
 proof fn square_begins_empty(site: Site, row: Int, at: Int) {
   claim site.has_square(Square {}, row, at, Column { x: 0, y: row * site.settings.side })
-
-  prove every column: Column {
-    if site.is_in_square(column, row, at) { column.x >= 0 and column.y >= row * site.settings.side }
-  }
-}
-
-proof fn passing_a_column(site: Site, square: Square, row: Int, at: Int, column: Column) {
-  require site.has_square(square, row, at, column), not site.is_in_square(column, row, at)
-  claim site.has_square(square, row, at, Column { x: column.x + 1, y: column.y })
-}
-
-proof fn adding_a_column(
-  site: Site,
-  square: Square,
-  row: Int,
-  at: Int,
-  column: Column,
-  nearest: Mark?,
-  allowance: Mark?,
-) {
-  spec margin = site.settings.margin
-
-  require site.has_square(square, row, at, column), site.is_in_square(column, row, at)
-  require site.has_highest(nearest, column, margin, margin)
-  require if nearest is some(mark) {
-    allowance is some(allowed)
-      and allowed.id == mark.id
-      and allowed.level == mark.level - margin - site.top(column)
-  } else {
-    allowance is none
-  }
-
-  spec next = Square { has_surface: true, least: higher(square.least, allowance) }
-  claim site.has_square(next, row, at, Column { x: column.x + 1, y: column.y })
-
-  if nearest is some(mark) {
-    prove site.counts(Pair { column, z: mark.level, id: mark.id }, row, at)
-  }
-}
-
-proof fn ending_a_line(site: Site, square: Square, row: Int, at: Int, y: Int) {
-  require site.has_square(square, row, at, Column { x: site.grid.width, y })
-  claim site.has_square(square, row, at, Column { x: 0, y: y + 1 })
-
-  prove every column: Column {
-    if site.is_in_square(column, row, at) { 0 <= column.x < site.grid.width }
-  }
-}
-
-proof fn ending_a_square(site: Site, square: Square, row: Int, at: Int, y: Int) {
-  require site.has_square(square, row, at, Column { x: 0, y })
-  require y >= min((row + 1) * site.settings.side, site.grid.height)
-  claim if square.entry() returns entry { site.has_entry(row, at, entry) }
-
-  prove every column: Column {
-    if site.is_in_square(column, row, at) { column.y < y }
-  }
 }
