@@ -1,23 +1,26 @@
 # Notes
 
 ## Open questions
-None.
+- **May a depth in millimetres be rounded up?** The ticket for `cell_mm` asks for the nearest tenth, with halves up, but rules 5 and 8 forbid a depth that's more than the true one. Under one cell of 0.25 mm, the map would say 0.3, and that cuts into the bone. With cells of 0.01 mm it could take five whole cells of it. So `depth_mm` and a map's D are rounded down, which is a tenth less than the ticket's answer just where that would be too deep. Sizes are rounded as the ticket says, and all of its cases hold.
 
 ## Rules that must always hold
 1. Regions that join, even in a later slice, are reported as one piece, and regions that never touch are never reported as one.
 2. Every cell in the bone range is counted exactly once, in a piece or among the specks, and no other cell is counted.
 3. No piece is reported while it could still grow, not even when a scan is broken off, or a slice's `bytes` shows that it's cut short.
 4. A piece is reported as soon as it ends: in the reply to the first slice that doesn't continue it.
-5. A piece's volume, box, center and depth are those of its cells. No part of it lies nearer the surface straight above that part than its depth says. A surface to one side may be nearer.
+5. A piece's volume, box, center and depth are those of its cells. No part of it lies nearer the surface straight above that part than its depth says, in cells or in millimetres. A surface to one side may be nearer.
 6. The server's memory depends on the size of a slice, and not on how many slices have been sent, with or without a map.
 7. What one client sends never changes another's results.
-8. Taking a square's D cells off any of its columns, straight down from the surface, removes no cell that's within the margin of a piece in all of x, y and z. Under `-`, that's so at any depth.
+8. Taking a square's D off any of its columns, in cells or in millimetres, straight down from the surface, removes no cell that's within the margin of a piece in all of x, y and z. Under `-`, that's so at any depth.
 9. Asking for a map changes no other line of the replies.
+10. A scan without `cell_mm` is answered wholly in cells, whatever came before it on its connection.
+11. Giving `cell_mm` never changes which pieces are found, their ids or the totals.
 
 ## Other rules
 - Pieces are numbered from 1 in each scan. Those that end together are in the order of their first cells in their last slice.
 - A piece that touches a side of the scan, or its last slice, is reported like any other.
 - A center's halves are rounded up.
+- The error for an unknown setting lists all the settings, including `cell_mm`.
 - Air below the surface is a cavity, and counts toward depth as rock does.
 - In format `u8`, a bone range that begins above 255 is refused, since it could find nothing.
 - A command may have 256 bytes, and a row of text 256 more than 8 for each cell. Lines end in LF or CR LF, and a blank one is an error.
