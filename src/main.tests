@@ -219,6 +219,72 @@ test "a scan with no slices has a map of air, and the next scan has none" with s
   })
 }
 
+// ## Millimetres
+
+// Returns the end of each of a scan's piece lines, from its depth on.
+fn piece_ends(settings: Str, block: Str) -> List<Text> {
+  reply = send("a", unended_scan(settings, block) + "end\n")
+  reply.lines().filter_map(line => line.cut_text(" depth=").1.map(rest => "depth={rest}"))
+}
+
+test "a cell's size adds to each piece's line, and changes no other" with scenarios {
+  with_server(() => {
+    request = unended_scan("width=5 height=2 min_volume=2 cell_mm=0.5", sloping_block) + "end\n"
+    expect send("a", request).lines() == [
+      "ready",
+      "ok z=0 open=0",
+      "ok z=1 open=0",
+      "ok z=2 open=2",
+      "ok z=3 open=2",
+      "piece id=1 volume=5 x=0..2 y=0..0 z=2..3 center=1.00,0.00,2.60 depth=1"
+        + " size_mm=1.5,0.5,1.0 depth_mm=0.5",
+      "ok z=4 open=0",
+      "done slices=5 bone_cells=6 pieces=1 piece_cells=5 specks=1 speck_cells=1",
+    ]
+  })
+}
+
+test "each axis has its own factor" with scenarios {
+  with_server(() => {
+    settings = "width=5 height=2 min_volume=2 map=1 cell_mm=0.25,0.04,0.21"
+    expect piece_ends(settings, sloping_block) == ["depth=1 size_mm=0.8,0.0,0.4 depth_mm=0.2"]
+  })
+}
+
+test "a margin stays in cells, and the next scan has no millimetres" with scenarios {
+  with_server(() => {
+    settings = "width=5 height=2 min_volume=2 map=2 margin=1"
+    expect piece_ends("{settings} cell_mm=2", sloping_block)
+      == ["depth=1 size_mm=6.0,2.0,4.0 depth_mm=2.0"]
+    expect piece_ends(settings, sloping_block) == ["depth=1"]
+  })
+}
+
+test "millimetres are exact until they're rounded" with scenarios {
+  with_server(() => {
+    settings = "width=2 height=1 min_volume=1 map=1 cell_mm=0.35,1.049999,0.7"
+    block = "4 0 / 4 0 / 4 0 / 9 0"
+    expect piece_ends(settings, block) == ["depth=3 size_mm=0.4,1.0,0.7 depth_mm=2.1"]
+  })
+}
+
+test "depths that read the same in millimetres still differ in cells" with scenarios {
+  with_server(() => {
+    settings = "width=3 height=1 min_volume=1 map=3 cell_mm=0.01"
+    block = "4 4 4 / 9 4 4 / 9 4 9 / 9 4 4"
+    expect piece_ends(settings, block)
+      == ["depth=2 size_mm=0.0,0.0,0.0 depth_mm=0.0", "depth=1 size_mm=0.0,0.0,0.0 depth_mm=0.0"]
+  })
+}
+
+// The nearest tenth would be 0.3, which is inside the bone.
+test "a depth is never more than the rock that's there" with scenarios {
+  with_server(() => {
+    settings = "width=1 height=1 min_volume=1 map=1 cell_mm=0.25"
+    expect piece_ends(settings, "4 / 9") == ["depth=1 size_mm=0.3,0.3,0.3 depth_mm=0.2"]
+  })
+}
+
 // ## Whole scans, compared with a flood fill
 
 test "every reply to a random block agrees with a flood fill, in each format" with scenarios {

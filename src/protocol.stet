@@ -1,6 +1,7 @@
 // What clients send, and what they're told. README.md describes it.
 import ./dig_map { DigMap, MapSettings, Margin }
 import ./grid { Grid }
+import ./millimetres { CellSize, Edge, Length }
 import ./piece { Piece }
 import ./scan { Density, DensityRange, Settings, Totals }
 
@@ -10,7 +11,7 @@ pub const max_command_size = 256
 pub type Format = text | u8 | u16le
 
 // A slice may say how many bytes follow.
-pub type Command = scan(Settings, Format) | slice(Int?) | end
+pub type Command = scan(Settings, Format, CellSize?) | slice(Int?) | end
 
 // Why the server gives up on a connection. A case's name is the code that the client sees.
 pub type Problem =
@@ -49,6 +50,7 @@ table Setting | rule: Str {
   format      | "text, u8 or u16le"
   map         | "a number from 1 to {grid.max_side}"
   margin      | "a number from 0 to {dig_map.max_margin}"
+  cell_mm     | "N or X,Y,Z, each above 0 and at most {millimetres.max_edge}, with up to 6 decimals"
 }
 
 fn Setting.refusal(self) -> Refusal {
@@ -77,7 +79,8 @@ fn parse_scan(words: [[u8]]) -> Command fails Refusal {
     fail Refusal { problem: :bad_setting, detail: "bone must begin below 256 in format u8" }
   }
 
-  :scan(settings, format)
+  if not given.has(:cell_mm) { return :scan(settings, format, none) }
+  :scan(settings, format, read_setting(given, :cell_mm, parse_cell_size))
 }
 
 fn parse_map(given: Map<Setting, Text>, min_volume: Int) -> MapSettings? fails Refusal {
@@ -147,6 +150,29 @@ fn parse_air(text: Str, bone: DensityRange) -> Density? {
   if air < bone.low { air } else { none }
 }
 
+fn parse_cell_size(text: Str) -> CellSize? {
+  var edges = List<Edge>()
+  for part in text.split(',') { edges.push(try parse_edge(part)) }
+  match edges {
+    [edge] => CellSize { x: edge, y: edge, z: edge }
+    [x, y, z] => CellSize { x, y, z }
+    else => none
+  }
+}
+
+// `Length.read` alone would also take a sign, an exponent, a bare point or more zeros at the end.
+fn parse_edge(text: Str) -> Edge? {
+  (whole, fraction) = text.cut('.')
+  if not is_digits(whole) { return none }
+  if fraction is some(digits) and (not is_digits(digits) or digits.size > Length.places) {
+    return none
+  }
+
+  Edge.of(try Length.read(text))
+}
+
+fn is_digits(text: [u8]) -> Bool { not text.is_empty() and text.all(byte => byte.is_digit()) }
+
 // ## Slices
 
 fn parse_slice_size(word: [u8]) -> Int? {
@@ -188,11 +214,17 @@ pub fn decode_u16le(bytes: [u8]) -> List<Density> {
 
 // ## Replies
 
-pub fn piece_line(id: Int, piece: Piece) -> Text {
+pub fn piece_line(id: Int, piece: Piece, cell_size: CellSize?) -> Text {
   Piece { volume, x, y, z, depth } = piece
   box = "x={x.low}..{x.high} y={y.low}..{y.high} z={z.low}..{z.high}"
   center = piece.center()[..].map(mean => mean.text()).join(",")
-  "piece id={id} volume={volume} {box} center={center} depth={depth}\n"
+  var line = "piece id={id} volume={volume} {box} center={center} depth={depth}"
+  if cell_size is some(cell) {
+    size = cell.size_of(piece)[..].map(span => span.text()).join(",")
+    line.add(" size_mm={size} depth_mm={cell.depth_of(depth)}")
+  }
+
+  line + "\n"
 }
 
 pub fn slice_line(z: Int, open_count: Int) -> Text { "ok z={z} open={open_count}\n" }

@@ -6,7 +6,7 @@ fn refusal_of(line: Str) -> Text {
 test "settings come in any order" {
   grid = Grid { width: 4096, height: 1 }
   expect parse_command("scan bone=0..65535 height=1  width=4096")
-    == :scan(Settings { grid, bone: DensityRange { low: 0, high: 65535 } }, :text)
+    == :scan(Settings { grid, bone: DensityRange { low: 0, high: 65535 } }, :text, none)
 }
 
 test "a side that's missing or out of range is refused" {
@@ -59,6 +59,31 @@ test "a map's settings have to be in range, and a margin needs a map" {
   expect refusal_of("{start} {settings}") == "error bad_setting {detail}\n"
   expect refusal_of("{start} map=4096 margin=100 min_volume=100") == "accepted"
   expect refusal_of("{start} min_volume=101") == "accepted"
+}
+
+fn cell_size_of(value: Str) -> CellSize? {
+  :scan(_, _, cell_size) =
+    parse_command("scan width=1 height=1 bone=8..10 cell_mm={value}") else panic("it's a scan")
+  cell_size
+}
+
+test "a cell's size is one number for all three axes, or one for each" {
+  expect cell_size_of(each("10", "10.000000", "0".repeat(30) + "10"))
+    == CellSize { x: 10, y: 10, z: 10 }
+  expect cell_size_of("0.000001") == CellSize { x: 0.000001, y: 0.000001, z: 0.000001 }
+  expect cell_size_of("0.02734,0.02734,0.10") == CellSize { x: 0.02734, y: 0.02734, z: 0.1 }
+  expect cell_size_of("1,2.05,3") == CellSize { x: 1, y: 2.05, z: 3 }
+}
+
+test "a cell's size that's out of range, or written any other way, is refused" {
+  out_of_range = "0 0.0 10.000001 11 1,0,1 1,1,11 9223372036855 99999999999999999999999"
+  misspelled = "0.1234567 0.1000000 .5 1. . -1 +1 1e-2 1.0e0 1.+5 1.2.3 1_0 1mm ١"
+  miscounted = "1,2 1,2,3,4 1,,1 1, ,1 1,2,3,"
+  for value in "{out_of_range} {misspelled} {miscounted}".words().list() + [""] {
+    expect refusal_of("scan width=1 height=1 bone=8..10 cell_mm={value}")
+      == "error bad_setting cell_mm must be N or X,Y,Z, each above 0 and at most 10, "
+        + "with up to 6 decimals\n"
+  }
 }
 
 test "a slice's size has to be a number of bytes" {

@@ -4,6 +4,7 @@ import tasks
 import server/listener { Connection }
 import ./dig_map { DigMap }
 import ./grid { Grid }
+import ./millimetres { CellSize }
 import ./piece { Piece }
 import ./protocol { Command, Format, Refusal }
 import ./regions { Canceled }
@@ -35,18 +36,18 @@ pub fn handle_connection(edit connection: Connection) {
 }
 
 fn serve_scans(edit connection: Connection) {
-  // A scan has the settings and the format that the client asked for.
-  claim before run_scan(_, settings, format) {
-    last read_command returned command and command == :scan(settings, format)
+  // A scan has the settings, the format and the size of cell that the client asked for.
+  claim before run_scan(_, settings, format, cell_size) {
+    last read_command returned command and command == :scan(settings, format, cell_size)
   }
 
   loop {
-    :scan(settings, format) = read_command(edit connection)
+    :scan(settings, format, cell_size) = read_command(edit connection)
       else fail Refusal { problem: :bad_command, detail: "no scan has begun" }
     connection.flush()  // The last scan's results shouldn't wait for this one's room.
     has_run = room.run_when_free(settings, () => {
       // A client that has only stopped sending can still read why it got no totals.
-      run_scan(edit connection, settings, format) catch listener.EndReason(:closed) {
+      run_scan(edit connection, settings, format, cell_size) catch listener.EndReason(:closed) {
         fail Refusal { problem: :unfinished, detail: "the input stopped before the scan's end" }
       }
     })
@@ -59,17 +60,17 @@ fn serve_scans(edit connection: Connection) {
 }
 
 // If the scan is broken off, its open pieces are dropped, since they might have gone on growing.
-fn run_scan(edit connection: Connection, settings: Settings, format: Format) {
+fn run_scan(edit connection: Connection, settings: Settings, format: Format, cell_size: CellSize?) {
   // Only the client's `end` reports the pieces that are still open.
   claim before Scan.finish(_) { last read_command returned :end }
 
   // What the scan returns is sent once, and nothing else is.
-  claim before send_pieces(_, pieces, _) {
+  claim before send_pieces(_, pieces, _, _) {
     (last Scan.finish returned finished and finished.0 == pieces)
       or (not Scan.finish called and last Scan.add_slice returned pieces)
   }
 
-  claim before send_pieces(_, _, _) {
+  claim before send_pieces(_, _, _, _) {
     send_pieces.calls.size + 1 == Scan.add_slice.calls.size + Scan.finish.calls.size
   }
 
@@ -107,22 +108,27 @@ fn run_scan(edit connection: Connection, settings: Settings, format: Format) {
     invariant send_pieces.calls.size == Scan.add_slice.calls.size and Scan.new.calls.size == 1
 
     match read_command(edit connection) {
-      :scan(_, _) => fail Refusal { problem: :bad_command, detail: "the last scan hasn't ended" }
+      :scan(_, _, _) => fail Refusal { problem: :bad_command, detail: "the last scan hasn't ended" }
       :slice(size) => {
         if size is some(bytes) { protocol.check_slice_size(bytes, settings.grid, format) }
-        answer_slice(edit connection, edit scan, format)
+        answer_slice(edit connection, edit scan, format, cell_size)
       }
       :end => break
     }
   }
 
   (pieces, totals, map) = scan.finish() catch Canceled(_) { fail shutdown(edit connection) }
-  send_pieces(edit connection, pieces, totals)
+  send_pieces(edit connection, pieces, totals, cell_size)
   if map is some(drawn) { send_map(edit connection, drawn) }
   connection.send(protocol.totals_line(totals))
 }
 
-fn answer_slice(edit connection: Connection, edit scan: Scan, format: Format) {
+fn answer_slice(
+  edit connection: Connection,
+  edit scan: Scan,
+  format: Format,
+  cell_size: CellSize?,
+) {
   z = scan.totals.slices
   densities = read_slice(edit connection, scan.settings.grid, format)
   pieces = scan.add_slice(densities) catch failure {
@@ -136,19 +142,22 @@ fn answer_slice(edit connection: Connection, edit scan: Scan, format: Format) {
   }
 
   stop_if_canceled(edit connection)
-  send_pieces(edit connection, pieces, scan.totals)
+  send_pieces(edit connection, pieces, scan.totals, cell_size)
   connection.send(protocol.slice_line(z, scan.open_count()))
 }
 
 // `totals` already counts these pieces, so the last of them gets that count as its id.
-fn send_pieces(edit connection: Connection, pieces: [Piece], totals: Totals) {
+fn send_pieces(edit connection: Connection, pieces: [Piece], totals: Totals, cell_size: CellSize?) {
   // Each is described once, in order.
-  claim before protocol.piece_line(_, piece) { pieces.get(protocol.piece_line.calls.size) == piece }
+  claim before protocol.piece_line(_, piece, _) {
+    pieces.get(protocol.piece_line.calls.size) == piece
+  }
+
   claim if succeeds { protocol.piece_line.calls.size == pieces.size }
 
   first_id = totals.pieces.regions - pieces.size + 1
   for at, piece in pieces {
-    connection.send(protocol.piece_line(first_id + at, piece))
+    connection.send(protocol.piece_line(first_id + at, piece, cell_size))
 
     // There may be millions, and a send to a fast reader never waits.
     stop_if_canceled(edit connection)
