@@ -248,6 +248,8 @@ test "each axis has its own factor" with scenarios {
   with_server(() => {
     settings = "width=5 height=2 min_volume=2 map=1 cell_mm=0.25,0.04,0.21"
     expect piece_ends(settings, sloping_block) == ["depth=1 size_mm=0.8,0.0,0.4 depth_mm=0.2"]
+    expect map_of(settings, sloping_block)
+      == ["map y=0..0 0.4:1 0.6:1 0.2:1 - -", "map y=1..1 - - - - -"]
   })
 }
 
@@ -256,7 +258,9 @@ test "a margin stays in cells, and the next scan has no millimetres" with scenar
     settings = "width=5 height=2 min_volume=2 map=2 margin=1"
     expect piece_ends("{settings} cell_mm=2", sloping_block)
       == ["depth=1 size_mm=6.0,2.0,4.0 depth_mm=2.0"]
+    expect map_of("{settings} cell_mm=2", sloping_block) == ["map y=0..1 2.0:1 0.0:1 -"]
     expect piece_ends(settings, sloping_block) == ["depth=1"]
+    expect map_of(settings, sloping_block) == ["map y=0..1 1:1 0:1 -"]
   })
 }
 
@@ -265,6 +269,7 @@ test "millimetres are exact until they're rounded" with scenarios {
     settings = "width=2 height=1 min_volume=1 map=1 cell_mm=0.35,1.049999,0.7"
     block = "4 0 / 4 0 / 4 0 / 9 0"
     expect piece_ends(settings, block) == ["depth=3 size_mm=0.4,1.0,0.7 depth_mm=2.1"]
+    expect map_of(settings, block) == ["map y=0..0 2.1:1 ."]
   })
 }
 
@@ -274,6 +279,7 @@ test "depths that read the same in millimetres still differ in cells" with scena
     block = "4 4 4 / 9 4 4 / 9 4 9 / 9 4 4"
     expect piece_ends(settings, block)
       == ["depth=2 size_mm=0.0,0.0,0.0 depth_mm=0.0", "depth=1 size_mm=0.0,0.0,0.0 depth_mm=0.0"]
+    expect map_of(settings, block) == ["map y=0..0 0.0:2"]
   })
 }
 
@@ -282,6 +288,8 @@ test "a depth is never more than the rock that's there" with scenarios {
   with_server(() => {
     settings = "width=1 height=1 min_volume=1 map=1 cell_mm=0.25"
     expect piece_ends(settings, "4 / 9") == ["depth=1 size_mm=0.3,0.3,0.3 depth_mm=0.2"]
+    expect map_of(settings, "4 / 9") == ["map y=0..0 0.2:1"]
+    expect map_of("{settings} margin=2", "4 / 4 / 4 / 9") == ["map y=0..0 0.2:1"]
   })
 }
 

@@ -229,11 +229,12 @@ pub fn piece_line(id: Int, piece: Piece, cell_size: CellSize?) -> Text {
 
 pub fn slice_line(z: Int, open_count: Int) -> Text { "ok z={z} open={open_count}\n" }
 
-pub fn map_line(map: DigMap, row: Size) -> Text {
+pub fn map_line(map: DigMap, row: Size, cell_size: CellSize?) -> Text {
   first = row * map.side
   var line = "map y={first}..{min(first + map.side, map.grid.height) - 1}"
   for entry in map.rows[row] {
     match entry {
+      :dig(depth, id) if cell_size is some(cell) => line.add(" {cell.depth_of(depth)}:{id}")
       :dig(depth, id) => line.add(" {depth}:{id}")
       :clear => line.add(" -")
       :no_surface => line.add(" .")

@@ -119,7 +119,7 @@ fn run_scan(edit connection: Connection, settings: Settings, format: Format, cel
 
   (pieces, totals, map) = scan.finish() catch Canceled(_) { fail shutdown(edit connection) }
   send_pieces(edit connection, pieces, totals, cell_size)
-  if map is some(drawn) { send_map(edit connection, drawn) }
+  if map is some(drawn) { send_map(edit connection, drawn, cell_size) }
   connection.send(protocol.totals_line(totals))
 }
 
@@ -164,9 +164,9 @@ fn send_pieces(edit connection: Connection, pieces: [Piece], totals: Totals, cel
   }
 }
 
-fn send_map(edit connection: Connection, map: DigMap) {
+fn send_map(edit connection: Connection, map: DigMap, cell_size: CellSize?) {
   for row in 0..map.rows.size {
-    connection.send(protocol.map_line(map, row))
+    connection.send(protocol.map_line(map, row, cell_size))
     stop_if_canceled(edit connection)
   }
 }
