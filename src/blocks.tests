@@ -14,6 +14,7 @@ pub data Block {
   min_volume: Int?,
   map: Int? = none,
   margin: Int? = none,
+  cell_nm: [Int; 3]? = none,  // `cell_mm` along x, y and z, in millionths
 }
 
 // Air is 0 or 1, bone is 3 or 4, and the rest is rock.
@@ -98,6 +99,18 @@ pub fn Block.with_map(self, seed: u32) -> Block {
   Block { ..self, map, margin: if rng.chance(0.8) { margin } else { none } }
 }
 
+// The same block, with a size for its cells. An edge has from 0 to 6 decimals, so that halves and
+// whole tenths are common.
+pub fn Block.with_cell_size(self, seed: u32) -> Block {
+  var rng = random.new(seed ^ 0x5555)
+  edges = List.filled_by(3, _ => {
+    step = 10.pow(rng.below(7))
+    step * pick(edit rng, 1, 10_000_000 / step)
+  })
+
+  Block { ..self, cell_nm: [edges[0], edges[1], edges[2]] }
+}
+
 // A number from `low` to `high`, which is often one of those two.
 fn pick(edit rng: random.Rng, low: Int, high: Int) -> Int {
   match rng.below(8) {
@@ -118,6 +131,11 @@ pub fn Block.requests(self, format: Format) -> List<List<u8>> {
   if @min_volume is some(volume) { command.add(" min_volume={volume}") }
   if @map is some(side) { command.add(" map={side}") }
   if @margin is some(cells) { command.add(" margin={cells}") }
+  if @cell_nm is some(edges) {
+    sizes = edges[..].map(nm => "{nm / 1_000_000}.{(nm % 1_000_000).zero_pad(6)}")
+    command.add(" cell_mm={sizes.join(",")}")
+  }
+
   var requests: List<List<u8>> = ["{command} format={format.name}\n".into_bytes()]
   for rows in @densities {
     var bytes = copy "slice\n".bytes
@@ -154,6 +172,16 @@ fn Block.depth(self, cell: Cell) -> Int {
   cell.z - (@densities.find_where(rows => rows[cell.y][cell.x] > air) else panic("bone isn't air"))
 }
 
+fn nearest_tenths(nm: Int) -> Int { (nm + 50_000) / 100_000 }
+
+fn tenths_text(tenths: Int) -> Text { "{tenths / 10}.{tenths % 10}" }
+
+// It's the nearest tenth, unless that promises more rock than there is.
+fn depth_text(nm: Int) -> Text {
+  nearest = nearest_tenths(nm)
+  tenths_text(if nearest * 100_000 > nm { nearest - 1 } else { nearest })
+}
+
 fn Block.describe(self, cells: [Cell]) -> Text {
   axes = [cells.map(cell => cell.x), cells.map(cell => cell.y), cells.map(cell => cell.z)]
   box = axes[..].map(axis => "{lowest(axis)}..{highest(axis)}")
@@ -163,7 +191,11 @@ fn Block.describe(self, cells: [Cell]) -> Text {
   })
 
   depth = lowest(cells.map(cell => @depth(cell)))
-  "volume={cells.size} x={box[0]} y={box[1]} z={box[2]} center={center.join(",")} depth={depth}"
+  in_cells =
+    "volume={cells.size} x={box[0]} y={box[1]} z={box[2]} center={center.join(",")} depth={depth}"
+  edges = @cell_nm else return in_cells
+  size = List.filled_by(3, at => tenths_text(nearest_tenths(Set.of(axes[at]).size * edges[at])))
+  "{in_cells} size_mm={size.join(",")} depth_mm={depth_text(depth * edges[2])}"
 }
 
 // The entry of the square that begins at (left, front), from every pair of a column and a cell.
@@ -186,7 +218,8 @@ fn Block.entry(self, left: Int, front: Int, side: Int, pieces: [List<Cell>]) -> 
 
   if not has_surface { return "." }
   (least, id) = allowances.min() else return "-"
-  "{max(least, 0)}:{id}"
+  edges = @cell_nm else return "{max(least, 0)}:{id}"
+  "{depth_text(max(least, 0) * edges[2])}:{id}"
 }
 
 fn Block.map_lines(self, pieces: [List<Cell>]) -> Text {

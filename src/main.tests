@@ -385,3 +385,31 @@ test "clients that ask for maps at once each get their own" (seed: u32) with sce
     }))
   })
 }
+
+// ## Whole scans in millimetres
+
+test "a random block's millimetres agree with the model's, with a map or without" with scenarios {
+  with_server(() => {
+    for seed in 0..100 {
+      for plain in [small_block(u32(seed)), buried_block(u32(seed)).with_map(u32(seed))] {
+        block = plain.with_cell_size(u32(seed))
+        expect send("a", block.request(:u8)) == block.expected_reply()
+      }
+    }
+  })
+}
+
+test "clients that scan at once each get their own units, which last for one scan" (seed: u32)
+    with scenarios {
+  with_server(() => {
+    _ = simulate(only: [], () => tasks.map_index(3, client => {
+      own_seed = seed +% u32(client)
+      plain = varied_block(own_seed, :u8, max_side: 8).with_map(own_seed)
+      for turn in 0..2 {
+        block = if (client + turn) % 2 == 0 { plain.with_cell_size(own_seed) } else { plain }
+        replies = block.requests(:u8).map(request => send("client-{client}", request))
+        expect replies == block.expected_replies()
+      }
+    }))
+  })
+}
