@@ -100,6 +100,10 @@ fn run_scan(edit connection: Connection, settings: Settings, format: Format, cel
     last Scan.finish returned finished and finished.1 == totals
   }
 
+  // Every piece and map line is written with this scan's size of cell, or in cells if it has none.
+  claim before protocol.piece_line(_, _, used) { used == cell_size }
+  claim before protocol.map_line(_, _, used) { used == cell_size }
+
   var scan = Scan.new(settings)
   connection.send("ready\n")
   loop {
