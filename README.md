@@ -75,8 +75,9 @@ Commands and replies are lines of text. You needn't wait for a reply before you 
 | `format` | `text` is a line of numbers for each row. `u8` and `u16le` are one or two raw bytes for each cell, with nothing between or after the rows | `text` |
 | `map` | Asks for a map, in squares of this many columns each way, from 1 to 4096. `min_volume` may then be at most 100 | No map |
 | `margin` | How many cells of rock the map leaves above and beside each piece, from 0 to 100. It needs `map` | 0 |
+| `cell_mm` | Asks for sizes and depths in millimetres. It's a cell's size along x, y and z, as `X,Y,Z`, or one number for all three. Each is above 0 and at most 10, in digits, perhaps with a point and one to six more | Only cells |
 
-Slices are level, and go from the top down. Two cells touch if they share a face. All measurements are in cells, counted from 0: x along a row, y across the rows and z down the slices.
+Slices are level, and go from the top down. Two cells touch if they share a face. Unless `cell_mm` says otherwise, measurements are in cells, counted from 0: x along a row, y across the rows and z down the slices.
 - `volume` is the number of cells, and `x`, `y` and `z` are the bounding box, including both ends.
 - `center` is the mean position of the cells, to two places.
 - `depth` is the fewest cells between any part of the piece and the surface straight above that part, so 0 means that it's exposed on top. The surface is the first cell in each column that isn't air. **Set `max_air` above any noise or packing over the block,** or that's taken for the surface, and the bone is shallower than it's said to be.
@@ -97,7 +98,7 @@ Each line is a row of squares, with an entry for each square from x=0 up.
 
 | Entry | Meaning |
 |-|-|
-| `D:ID` | You can take D cells off each of the square's columns, straight down from that column's own surface. Piece ID is what stops you there |
+| `D:ID` | You can take D cells off each of the square's columns, or D millimetres with `cell_mm`, straight down from that column's own surface. Piece ID is what stops you there |
 | `-` | No piece is in the way, in the slices that were sent |
 | `.` | No column in the square has a surface, since it's all air |
 
@@ -110,6 +111,22 @@ To be exact, each of a square's columns that has a surface is paired with each c
 **Specks aren't on the map, so bone that falls into specks isn't protected, unless `min_volume=1`.** The speck at x=4, y=1 above lies under a `-`. A bone that's one cell thick and runs diagonally falls apart into specks, since only faces touch.
 
 A scan that's broken off gets no map. A map typically adds about 30 bytes for each cell of a slice, and on the largest slices it takes a few seconds to draw.
+
+## Millimetres
+Say that the cells are 0.25 mm by 0.04 mm, and the slices are 0.21 mm apart. Begin the first scan above with:
+
+    scan width=5 height=2 bone=8..10 max_air=1 min_volume=2 map=1 cell_mm=0.25,0.04,0.21
+
+Its piece and its map are then:
+
+    piece id=1 volume=5 x=0..2 y=0..0 z=2..3 center=1.00,0.00,2.60 depth=1 size_mm=0.8,0.0,0.4 depth_mm=0.2
+    map y=0..0 0.4:1 0.6:1 0.2:1 - -
+    map y=1..1 - - - - -
+
+- `size_mm` is how many cells the box spans along x, y and z, times the cell's size along each. It's rounded to the nearest tenth, with halves going up.
+- `depth_mm` is `depth` times Z, and a map's D is its number of cells times Z. **These are rounded down to a tenth,** so they never promise more rock than there is. One cell of 0.29 mm reads 0.2, and 0.0 needn't mean that the bone is exposed.
+
+Everything else stays in cells, including `map`, `margin`, `min_volume` and a map line's `y=`. The pieces, their ids and the totals are the same as without `cell_mm`.
 
 ## What's proved
 These hold for a whole scan of any size, with any settings, after each slice and at its end. src/block.stet defines their terms, and the claims are in src/scan.stet.
@@ -125,11 +142,17 @@ A map is proved only from the point where each column's surface and highest cell
 - It has an entry for each square, and each entry is just what the rule above gives for those cells, including ties, `-` and `.`.
 - Taking D cells off a column stays more than `margin` above each such cell that's within `margin` of it in x and y. Under `-`, there's none that near.
 
+Millimetres are proved from the box, or the depth in cells, that they're worked out from. The claims are in src/millimetres.stet and src/talk.stet.
+- A size is the nearest tenth to the box's true length along each axis, with halves going up.
+- A depth is never more than its cells times Z, and is less than a tenth short of that. So digging that far enters no cell below them.
+- Each piece and map line is given the cell size that was read for its scan, or none if there was none.
+
 The proofs begin with the settings, commands and densities as they were read, and stop at the numbers that a reply is written from. They cover the calls that finish, and rely on the claims of Stet's own libraries. Indexes and overflow are checked at run time, where a failure would end just that connection.
 
 These are only tested:
 - Reading commands and densities, and writing and sending replies, including the pieces' ids and order, and the numbers in `ok`. Replies are compared with a flood fill of random blocks in each format, with densities up to 65535. The largest are 4096 cells wide or high, or 140,000 deep, and for those the number of open regions isn't compared.
 - Finding each column's highest cell of a piece, and that piece's id, and handing those and the surface to the map. Whole maps of random blocks are compared with trying every column against every cell, and the other lines with those of a scan that has no map.
+- Reading `cell_mm`, converting the right box and depth for each line, and writing the result. Random blocks with random cell sizes are compared with the flood fill, with and without a map.
 - That a slice which stops partway isn't used. The input is cut at each byte after a small scan has begun, and the commands above are run on folders where one file is too short or too long.
 - That clients don't affect each other's results. They scan different blocks with different settings at once, and beside others that fail or leave.
 - That a shutdown is announced, and doesn't wait for a large slice or map, and that a map doesn't hold up other clients.
