@@ -129,7 +129,7 @@ Its piece and its map are then:
 Everything else stays in cells, including `map`, `margin`, `min_volume` and a map line's `y=`. The pieces, their ids and the totals are the same as without `cell_mm`.
 
 ## What's proved
-These hold for a whole scan of any size, with any settings, after each slice and at its end. src/block.stet defines their terms, and the claims are in src/scan.stet.
+These hold for a whole scan of any size, with any settings, after each slice and at its end. A region is a piece, a speck, or bone that may still grow into either. src/block.stet defines the terms, and the claims are in src/scan.stet.
 - Every cell in the bone range is in exactly one region, and no other cell is in any. Bone cells that touch are in the same region, however late they meet, and no region reaches across a gap.
 - A region's volume, box and sums of coordinates are just those of its cells. Its center is their mean, to the nearest hundredth.
 - The surface is the first cell in each column that isn't air, and a region's depth is the least of its cells' depths below that. So you can dig that many cells straight down from the surface, anywhere, and not reach its bone. **A surface to one side may be nearer.**
@@ -138,20 +138,20 @@ These hold for a whole scan of any size, with any settings, after each slice and
 - A connection's scan has the settings that were read, and gets each slice that was read, once. The slice's pieces are described before the next command is read, and `done` is written from that scan's totals.
 - A connection describes just the pieces that its scan finds, each once unless it's cut off first. It describes those that are still open only after it has read `end`, so a scan that's broken off reports none of them.
 
-A map is proved only from the point where each column's surface and highest cell of a piece have been found. src/dig_map_spec.stet has the terms.
-- It has an entry for each square, and each entry is just what the rule above gives for those cells, including ties, `-` and `.`.
-- Taking D cells off a column stays more than `margin` above each such cell that's within `margin` of it in x and y. Under `-`, there's none that near.
+A map is drawn from `map`, `margin`, and each column's surface and highest cell of a piece. The drawing is proved, but that it's given the right ones is only tested. src/dig_map_spec.stet has the terms.
+- The map has an entry for each square, and each entry follows the exact rule under "A map of how deep to dig", including ties, `-` and `.`.
+- Taking D cells off a column removes none that's within `margin` of a piece in all of x, y and z. Under `-`, that's so at any depth.
 
 Millimetres are proved from the box, or the depth in cells, that they're worked out from. The claims are in src/millimetres.stet and src/talk.stet.
 - A size is the nearest tenth to the box's true length along each axis, with halves going up.
-- A depth is never more than its cells times Z, and is less than a tenth short of that. So digging that far enters no cell below them.
+- A depth in millimetres is never more than the depth in cells times Z, and is less than a tenth short of that.
 - Each piece and map line is given the cell size that was read for its scan, or none if there was none.
 
-The proofs begin with the settings, commands and densities as they were read, and stop at the numbers that a reply is written from. They cover the calls that finish, and rely on the claims of Stet's own libraries. Indexes and overflow are checked at run time, where a failure would end just that connection.
+The proofs begin with the settings, commands and densities as they were read, and stop at the numbers that a reply is written from. They don't show that an answer always comes, and they rely on the claims of Stet's own libraries. Indexes and overflow are checked at run time, where a failure would end just that connection.
 
 These are only tested:
-- Reading commands and densities, and writing and sending replies, including the pieces' ids and order, and the numbers in `ok`. Replies are compared with a flood fill of random blocks in each format, with densities up to 65535. The largest are 4096 cells wide or high, or 140,000 deep, and for those the number of open regions isn't compared.
-- Finding each column's highest cell of a piece, and that piece's id, and handing those and the surface to the map. Whole maps of random blocks are compared with trying every column against every cell, and the other lines with those of a scan that has no map.
+- Reading commands and densities, and writing and sending replies, including the pieces' ids and order, the numbers in `ok`, and that every row of a map is sent. Replies are compared with a flood fill of random blocks in each format, with densities up to 65535. The largest are 4096 cells wide or high, or 140,000 deep, and for those the number of open regions isn't compared.
+- Finding each column's highest cell of a piece, and that piece's id, and handing those to the map, along with the scan's surface, `map` and `margin`. Whole maps of random blocks are compared with trying every column against every cell, and the other lines with those of a scan that has no map.
 - Reading `cell_mm`, converting the right box and depth for each line, and writing the result. Random blocks with random cell sizes are compared with the flood fill, with and without a map.
 - That a slice which stops partway isn't used. The input is cut at each byte after a small scan has begun, and the commands above are run on folders where one file is too short or too long.
 - That clients don't affect each other's results. They scan different blocks with different settings at once, and beside others that fail or leave.
