@@ -219,6 +219,30 @@ test "a scan with no slices has a map of air, and the next scan has none" with s
   })
 }
 
+test "a map is refused unless the scan says what counts as air" with scenarios {
+  with_server(() => {
+    start = "scan width=1 height=1 bone=8..10 min_volume=1"
+    exposed_bone = "slice\n0\nslice\n0\nslice\n9\nend\n"
+    expect send_last("a", "{start} map=1\n{exposed_bone}")
+      == "error bad_setting map needs max_air, which may be none if the scan has no air\n"
+    for (settings, ending) in [
+      ("map=1 max_air=1", " depth=0\nmap y=0..0 0:1\ndone "),
+      ("map=1 max_air=none", " depth=2\nmap y=0..0 2:1\ndone "),
+      ("max_air=none", " depth=2\ndone "),
+      ("", " depth=2\ndone "),
+    ] {
+      expect send("b", "{start} {settings}\n{exposed_bone}").contains(ending)
+    }
+  })
+}
+
+test "with no air, even a density of 0 can be bone" with scenarios {
+  with_server(() => {
+    start = "scan width=1 height=1 bone=0..5 min_volume=1 map=1 max_air=none"
+    expect send("a", "{start}\nslice\n7\nslice\n0\nend\n").contains(" depth=1\nmap y=0..0 1:1\n")
+  })
+}
+
 // ## Millimetres
 
 // Returns the end of each of a scan's piece lines, from its depth on.
