@@ -28,6 +28,11 @@ pub type Problem =
 pub data Refusal { problem: Problem, detail: Text }
 
 pub fn parse_command(line: [u8]) -> Command fails Refusal {
+  // A map is only for a scan that says what counts as air. A guess could send a tool into bone.
+  claim if succeeds and result is :scan(settings, _, _) and settings.map is not none {
+    last settings_by_name returned given and given.has(:max_air)
+  }
+
   words = line.words().list()
   match words {
     ["scan", ..] => parse_scan(words[1..])

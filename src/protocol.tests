@@ -61,6 +61,19 @@ test "a map's settings have to be in range, and a margin needs a map" {
   expect refusal_of("{start} min_volume=101") == "accepted"
 }
 
+test "whatever else is given, a map needs max_air, and a scan without one doesn't" {
+  air = each("", "max_air=0", "max_air=7", "max_air=none")
+  map = each("", "map=1", "map=4096", "map=2 margin=0", "margin=100 map=2")
+  others = "{each("", "min_volume=1")} {each("", "format=u8")} {each("", "cell_mm=1")}"
+  answer =
+    refusal_of("scan {each("{air} {map}", "{map} {air}")} width=3 height=3 bone=8..10 {others}")
+  if air == "" and map != "" {
+    expect answer.starts_with("error bad_setting ") and answer.contains("max_air")
+  } else {
+    expect answer == "accepted"
+  }
+}
+
 fn cell_size_of(value: Str) -> CellSize? {
   :scan(_, _, cell_size) =
     parse_command("scan width=1 height=1 bone=8..10 cell_mm={value}") else panic("it's a scan")

@@ -187,8 +187,8 @@ pub fn Scan.finish(take self) -> (List<Piece>, Totals, DigMap?) fails Canceled {
     )
   }
 
-  // Only drawing a map can be canceled.
-  claim if whole.settings.map is none { succeeds }
+  // A map is only drawn if it was asked for, and only that can be canceled.
+  claim if whole.settings.map is none { succeeds and result.2 is none }
 
   // Every bone cell is counted exactly once, in a piece or among the specks.
   claim if succeeds {
