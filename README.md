@@ -71,16 +71,16 @@ Commands and replies are lines of text. You needn't wait for a reply before you 
 | `width`, `height` | The size of a slice in cells, up to 4096 each | Required |
 | `bone` | The densities that count as bone, as `LOW..HIGH`, including both. Densities run from 0 to 65535 | Required |
 | `min_volume` | A finished region with fewer cells is a speck, which is counted but not described | 8 |
-| `max_air` | The highest density that isn't part of the block. It has to be below `bone` | Nothing is air |
+| `max_air` | The highest density that isn't part of the block. It has to be below `bone`, or `none` if the scan has no air | Required with `map`, and otherwise `none` |
 | `format` | `text` is a line of numbers for each row. `u8` and `u16le` are one or two raw bytes for each cell, with nothing between or after the rows | `text` |
-| `map` | Asks for a map, in squares of this many columns each way, from 1 to 4096. `min_volume` may then be at most 100 | No map |
+| `map` | Asks for a map, in squares of this many columns each way, from 1 to 4096. It needs `max_air`, and `min_volume` may then be at most 100 | No map |
 | `margin` | How many cells of rock the map leaves above and beside each piece, from 0 to 100. It needs `map` | 0 |
 | `cell_mm` | Asks for sizes and depths in millimetres. It's a cell's size along x, y and z, as `X,Y,Z`, or one number for all three. Each is above 0 and at most 10, in digits, perhaps with a point and one to six more | Only cells |
 
 Slices are level, and go from the top down. Two cells touch if they share a face. Unless `cell_mm` says otherwise, measurements are in cells, counted from 0: x along a row, y across the rows and z down the slices.
 - `volume` is the number of cells, and `x`, `y` and `z` are the bounding box, including both ends.
 - `center` is the mean position of the cells, to two places.
-- `depth` is the fewest cells between any part of the piece and the surface straight above that part, so 0 means that it's exposed on top. The surface is the first cell in each column that isn't air. **Set `max_air` above any noise or packing over the block,** or that's taken for the surface, and the bone is shallower than it's said to be.
+- `depth` is the fewest cells between any part of the piece and the surface straight above that part, so 0 means that it's exposed on top. The surface is the first cell in each column that isn't air. **Set `max_air` above any noise or packing over the block,** or that's taken for the surface, and the bone is shallower than it's said to be. With `max_air=none`, the surface is the top of the first slice.
 
 A problem gets `error CODE explanation`, and the connection is closed. The codes are `bad_command`, `bad_setting`, `bad_slice`, `unfinished`, `too_many_slices` (over 500,000), `too_long`, `busy`, `idle` and `shutdown`. Pieces that were already reported stand, but a scan is only complete if it ends with `done`. If the connection is cut, ignore a last line that has no line ending.
 
@@ -139,6 +139,7 @@ These hold for a whole scan of any size, with any settings, after each slice and
 - A connection describes just the pieces that its scan finds, each once unless it's cut off first. It describes those that are still open only after it has read `end`, so a scan that's broken off reports none of them.
 
 A map is drawn from `map`, `margin`, and each column's surface and highest cell of a piece. The drawing is proved, but that it's given the right ones is only tested. src/dig_map_spec.stet has the terms.
+- No map is drawn unless `max_air` was among the settings that were read for its scan.
 - The map has an entry for each square, and each entry follows the exact rule under "A map of how deep to dig", including ties, `-` and `.`.
 - Taking D cells off a column removes none that's within `margin` of a piece in all of x, y and z. Under `-`, that's so at any depth.
 

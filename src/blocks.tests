@@ -3,7 +3,7 @@ import random
 import ./flood_fill { Cell, highest, lowest }
 import ./protocol { Format }
 
-// Its densities are indexed by z, y and x. A setting that's none isn't sent.
+// Its densities are indexed by z, y and x. A setting that's none isn't sent, unless it has to be.
 pub data Block {
   width: Int,
   height: Int,
@@ -127,7 +127,12 @@ pub fn Block.request(self, format: Format) -> List<u8> {
 // The command that begins the scan, each slice, and the command that ends it.
 pub fn Block.requests(self, format: Format) -> List<List<u8>> {
   var command = "scan width={@width} height={@height} bone={@bone_low}..{@bone_high}"
-  if @max_air is some(air) { command.add(" max_air={air}") }
+  if @max_air is some(air) {
+    command.add(" max_air={air}")
+  } else if @map is not none {
+    command.add(" max_air=none")
+  }
+
   if @min_volume is some(volume) { command.add(" min_volume={volume}") }
   if @map is some(side) { command.add(" map={side}") }
   if @margin is some(cells) { command.add(" margin={cells}") }

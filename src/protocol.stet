@@ -51,7 +51,7 @@ table Setting | rule: Str {
   height      | "a number from 1 to {grid.max_side}"
   bone        | "LOW..HIGH, with 0 <= LOW <= HIGH <= 65535"
   min_volume  | "a number of cells, from 1 up"
-  max_air     | "a density below the bone range"
+  max_air     | "a density below the bone range, or none"
   format      | "text, u8 or u16le"
   map         | "a number from 1 to {grid.max_side}"
   margin      | "a number from 0 to {dig_map.max_margin}"
@@ -72,7 +72,7 @@ fn parse_scan(words: [[u8]]) -> Command fails Refusal {
     settings.min_volume = read_setting(given, :min_volume, parse_volume)
   }
 
-  if given.has(:max_air) {
+  if given.get(:max_air) is some(word) and word != "none" {
     settings.max_air = read_setting(given, :max_air, text => parse_air(text, bone))
   }
 
@@ -101,6 +101,11 @@ fn parse_map(given: Map<Setting, Text>, min_volume: Int) -> MapSettings? fails R
   if given.has(:margin) { map.margin = read_setting(given, :margin, parse_margin) }
   if min_volume > scan.max_min_volume_with_map {
     detail = "min_volume must be at most {scan.max_min_volume_with_map} with map"
+    fail Refusal { problem: :bad_setting, detail }
+  }
+
+  if not given.has(:max_air) {
+    detail = "map needs max_air, which may be none if the scan has no air"
     fail Refusal { problem: :bad_setting, detail }
   }
 

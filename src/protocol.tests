@@ -35,7 +35,16 @@ test "a minimum volume is at least 1" {
 test "no density is both air and bone" {
   expect refusal_of("scan width=1 height=1 bone=5..9 max_air=4") == "accepted"
   expect refusal_of("scan width=1 height=1 bone=5..9 max_air={each(5, 10)}")
-    == "error bad_setting max_air must be a density below the bone range\n"
+    == "error bad_setting max_air must be a density below the bone range, or none\n"
+}
+
+test "max_air=none is the same as leaving it out, and has one spelling" {
+  start = "scan width=1 height=1 bone=0..5 min_volume=1"
+  expect parse_command("{start} max_air=none") == parse_command(start)
+  expect refusal_of("{start} map=1 {each("max_air=None", "max_air=", "max_air")}")
+    == "error bad_setting max_air must be a density below the bone range, or none\n"
+  expect refusal_of("{start} map=1 max_air=none max_air=1")
+    == "error bad_setting max_air is given twice\n"
 }
 
 test "a format has to be known, and able to hold bone" {

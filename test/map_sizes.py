@@ -18,7 +18,7 @@ def finest_map_with_the_widest_margin():
     top[2000 * side + 1000] = top[-1] = 1
     began = time.monotonic()
     lines = scan(
-        "width=4096 height=4096 bone=1..1 min_volume=1 format=u8 map=1 margin=100",
+        "width=4096 height=4096 bone=1..1 min_volume=1 format=u8 max_air=none map=1 margin=100",
         [bytes(top), bytes(side * side), b"\1" * (side * side)],
     )
     took = time.monotonic() - began
@@ -35,7 +35,7 @@ def finest_map_with_the_widest_margin():
 
 def deepest_piece():
     slices = [b"\0\1"] * 499_999 + [b"\1\0"]
-    lines = scan("width=2 height=1 bone=1..1 min_volume=1 format=u8 map=1", slices)
+    lines = scan("width=2 height=1 bone=1..1 min_volume=1 format=u8 max_air=none map=1", slices)
     assert map_of(lines) == [["499999:2", "0:1"]], lines[-2:]
 
 
@@ -51,17 +51,17 @@ def scan_that_is_broken_off():
 
 def memory_does_not_grow_with_the_slices():
     # There are 39 million specks.
-    settings = "width=256 height=256 bone=1..1 format=u8 map=256"
+    settings = "width=256 height=256 bone=1..1 format=u8 max_air=none map=256"
     assert map_of(scan(settings, checkerboards(256) * 600)) == [["-"]]
     # One piece stays open, and comes back to each column 600 times.
     assert map_of(scan(settings, [b"\1" + bytes(65_535), b"\1" * 65_536] * 600)) == [["0:1"]]
     # Two million pieces end.
-    lines = scan("width=8 height=1 bone=1..1 min_volume=1 format=u8 map=4", [b"\1\0" * 4, b"\0\1" * 4] * 250_000)
+    lines = scan("width=8 height=1 bone=1..1 min_volume=1 format=u8 max_air=none map=4", [b"\1\0" * 4, b"\0\1" * 4] * 250_000)
     assert map_of(lines) == [["0:1", "0:3"]]
 
 
 def most_pieces_fit_in_their_room():
-    lines = scan("width=1026 height=1026 bone=1..1 min_volume=1 format=u8 map=1", checkerboards(1026))
+    lines = scan("width=1026 height=1026 bone=1..1 min_volume=1 format=u8 max_air=none map=1", checkerboards(1026))
     assert map_of(lines)[-1][-2:] == ["1:1052676", "0:526338"]
 
 
@@ -71,7 +71,7 @@ def staircases_fit_in_their_room():
     def stairs(z):
         return (bytes((x - z) % 3 < 2 for x in range(400)) + bytes(400)) * 200
 
-    settings = "width=400 height=400 bone=1..1 min_volume=100 format=u8 map=400"
+    settings = "width=400 height=400 bone=1..1 min_volume=100 format=u8 max_air=none map=400"
     assert map_of(scan(settings, map(stairs, range(49)))) == [["-"]]
     assert map_of(scan(settings, map(stairs, range(50)))) == [["0:1"]]
 
@@ -83,7 +83,7 @@ def room_is_set_aside_for_the_map():
 
     with connect() as first, connect() as second, connect() as third:
         assert begin(first, "") == "ready\n"
-        assert begin(second, "map=1") == "error busy the server has no room, so try later\n"
+        assert begin(second, "max_air=none map=1") == "error busy the server has no room, so try later\n"
         assert begin(third, "") == "ready\n"
 
 

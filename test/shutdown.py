@@ -76,7 +76,7 @@ def shutdown_with_more_work_than_time():
 
 def shutdown_during_the_largest_map():
     # The map takes seconds. First it's drawn beside another client, and then with no time left.
-    begin = b"scan width=4096 height=4096 bone=1..1 format=u8 map=1 margin=100\nslice\n" + b"\1" * (4096 * 4096)
+    begin = b"scan width=4096 height=4096 bone=1..1 format=u8 max_air=none map=1 margin=100\nslice\n" + b"\1" * (4096 * 4096)
     with server_on_one_core(memory="16G") as process, connect() as connection, connect("127.0.0.2") as neighbor:
         replies, neighbor_replies = connection.makefile(), neighbor.makefile()
         neighbor.sendall(b"scan width=1 height=1 bone=1..1\n")
