@@ -104,6 +104,28 @@ test "a raw slice that gives its size is used only if that's the right one" with
   })
 }
 
+test "a raw slice that doesn't give its size is refused, and ends no piece" with scenarios {
+  with_server(() => {
+    (format, high_byte) = each(("u8", ""), ("u16le", "\0"))
+    start = "scan width=6 height=1 bone=8..10 format={format} min_volume=1\n"
+    (bone, rock) = ("\t{high_byte}".repeat(6), "\u{4}{high_byte}".repeat(6))
+    sized = "slice bytes={bone.size}\n{bone}"
+    refusal = "error bad_slice a raw slice must give its size, as slice bytes=N"
+    expect send_last("a", "{start}{sized}slice\n{rock}").lines()
+      == ["ready", "ok z=0 open=1", refusal]
+    expect send_last("b", "{start}{sized}slice bytes=0\n").lines()
+      == ["ready", "ok z=0 open=1", "error bad_slice a slice must have {bone.size} bytes, not 0"]
+
+    // The second of these four is empty, and the third's command would pass for its data.
+    expect send_last("c", "{start}slice\n{bone}slice\nslice\n{bone}slice\n{bone}end\n").lines()
+      == ["ready", refusal]
+    expect send("d", "{start}{sized.repeat(3)}end\n").lines()[4..] == [
+      "piece id=1 volume=18 x=0..5 y=0..0 z=0..2 center=2.50,0.00,1.00 depth=0",
+      "done slices=3 bone_cells=18 pieces=1 piece_cells=18 specks=0 speck_cells=0",
+    ]
+  })
+}
+
 // `simulate` runs this many times, with the server's tasks in different orders.
 test "clients that scan at once each get their own pieces" with scenarios {
   with_server(() => {
