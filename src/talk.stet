@@ -76,6 +76,14 @@ fn run_scan(edit connection: Connection, settings: Settings, format: Format, cel
 
   claim if succeeds { send_pieces.calls.size == Scan.add_slice.calls.size + 1 }
 
+  // No raw slice is read unless it came with a size, and that's the size of a slice.
+  claim before read_slice(_, grid, used) {
+    size = settings.grid.cell_count() * if format is :u16le { 2 } else { 1 }
+    grid == settings.grid
+      and used == format
+      and (format is :text or (last read_command returned command and command == :slice(size)))
+  }
+
   // The scan is given just the densities that were last read.
   claim before Scan.add_slice(_, densities) { last read_slice returned densities }
 
