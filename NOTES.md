@@ -16,6 +16,7 @@
 10. A scan without `cell_mm` is answered wholly in cells, whatever came before it on its connection.
 11. Giving `cell_mm` never changes which pieces are found, their ids or the totals.
 12. No map is drawn unless the scan has said what counts as air.
+13. No raw slice is used unless it came with a size, and that's the size of a slice.
 
 ## Other rules
 - Pieces are numbered from 1 in each scan. Those that end together are in the order of their first cells in their last slice.

@@ -62,8 +62,8 @@ Commands and replies are lines of text. You needn't wait for a reply before you 
 | Send | The reply |
 |-|-|
 | `scan NAME=VALUE …` | `ready` |
-| `slice`, and then its densities, row by row | A `piece` line for each piece that this slice doesn't continue. Then `ok`, with the slice's number and how many regions are still open |
-| `slice bytes=N`, and then N bytes of raw densities | The same, or `error bad_slice` if N isn't the size of a slice |
+| `slice`, and then its densities as text, row by row | A `piece` line for each piece that this slice doesn't continue. Then `ok`, with the slice's number and how many regions are still open |
+| `slice bytes=N`, and then N bytes of raw densities | The same. In a raw format, a slice gets `error bad_slice` if `bytes` is missing or isn't the size of a slice |
 | `end` | A `piece` line for each piece that reaches the last slice. Then any `map` lines, and then `done`, with the totals |
 
 | Setting | Meaning | Default |
@@ -84,7 +84,7 @@ Slices are level, and go from the top down. Two cells touch if they share a face
 
 A problem gets `error CODE explanation`, and the connection is closed. The codes are `bad_command`, `bad_setting`, `bad_slice`, `unfinished`, `too_many_slices` (over 500,000), `too_long`, `busy`, `idle` and `shutdown`. Pieces that were already reported stand, but a scan is only complete if it ends with `done`. If the connection is cut, ignore a last line that has no line ending.
 
-**Give each raw slice its real size in `bytes`.** After a plain `slice`, the server can't tell where your data ends. It fills up a short slice with whatever you send next, and may then report pieces that are wrong.
+**`bytes` is taken on trust, so measure it from the data that you send.** If fewer bytes follow, the slice is filled up with whatever you send next, and the pieces and totals may be wrong. A text slice's extra row is only noticed after the slice has been answered, so the pieces in that answer may be wrong.
 
 A typical slice takes about 10 ns and 15 bytes for each cell, and the worst about ten times that, plus the time to send its pieces. Set `STET_MEMORY`, as in `STET_MEMORY=8G`, to limit the server's memory.
 
@@ -136,6 +136,7 @@ These hold for a whole scan of any size, with any settings, after each slice and
 - A region ends at the first slice that has no bone right below it, or at `end`, so never while it could grow, and never late. It's then reported once if it has at least `min_volume` cells, and is otherwise counted as a speck.
 - The totals are the true numbers of slices, bone cells, pieces, specks and their cells.
 - A connection's scan has the settings that were read, and gets each slice that was read, once. The slice's pieces are described before the next command is read, and `done` is written from that scan's totals.
+- No raw slice is read unless its command gave a size, and that's the size of a slice.
 - A connection describes just the pieces that its scan finds, each once unless it's cut off first. It describes those that are still open only after it has read `end`, so a scan that's broken off reports none of them.
 
 A map is drawn from `map`, `margin`, and each column's surface and highest cell of a piece. The drawing is proved, but that it's given the right ones is only tested. src/dig_map_spec.stet has the terms.

@@ -143,7 +143,7 @@ pub fn Block.requests(self, format: Format) -> List<List<u8>> {
 
   var requests: List<List<u8>> = ["{command} format={format.name}\n".into_bytes()]
   for rows in @densities {
-    var bytes = copy "slice\n".bytes
+    var bytes = List<u8>()
     for row in rows {
       match format {
         :text => bytes.extend(row.map(density => "{density}").join(" ") + "\n")
@@ -152,7 +152,8 @@ pub fn Block.requests(self, format: Format) -> List<List<u8>> {
       }
     }
 
-    requests.push(bytes)
+    header = if format is :text { "slice\n" } else { "slice bytes={bytes.size}\n" }
+    requests.push(concat([header, bytes]))
   }
 
   requests.push(copy "end\n".bytes)

@@ -77,7 +77,7 @@ test "a client that leaves partway through a slice leaves nothing behind" with s
 test "raw densities may look like line endings, and arrive in any pieces" with scenarios {
   with_server(() => {
     _ = send("a", "scan width=2 height=1 bone=2573..2573 min_volume=1 format=u16le\n")
-    expect send("a", "slice\n\n\r\r") == ""
+    expect send("a", "slice bytes=4\n\n\r\r") == ""
     expect send("a", "\n") == "ok z=0 open=1\n"
     expect send("a", "end\n").starts_with("piece id=1 volume=1 x=1..1 ")
   })

@@ -10,7 +10,7 @@ pub const max_command_size = 256
 // How a scan's densities are written: as decimal text, or raw, in one byte or two.
 pub type Format = text | u8 | u16le
 
-// A slice may say how many bytes follow.
+// A raw slice says how many bytes follow.
 pub type Command = scan(Settings, Format, CellSize?) | slice(Int?) | end
 
 // Why the server gives up on a connection. A case's name is the code that the client sees.
@@ -192,11 +192,17 @@ fn parse_slice_size(word: [u8]) -> Int? {
 
 // Raw densities don't show where they end. So only the size that a client gives can stop a short
 // slice from being filled up with whatever follows it.
-pub fn check_slice_size(bytes: Int, grid: Grid, format: Format) fails Refusal {
+pub fn check_slice_size(size: Int?, grid: Grid, format: Format) fails Refusal {
   expected = match format {
+    :text if size is none => return
     :text => fail Refusal { problem: :bad_slice, detail: "bytes is only for a raw format" }
     :u8 => grid.cell_count()
     :u16le => 2 * grid.cell_count()
+  }
+
+  bytes = size else fail Refusal {
+    problem: :bad_slice,
+    detail: "a raw slice must give its size, as slice bytes=N",
   }
 
   if bytes != expected {

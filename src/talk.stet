@@ -122,7 +122,7 @@ fn run_scan(edit connection: Connection, settings: Settings, format: Format, cel
     match read_command(edit connection) {
       :scan(_, _, _) => fail Refusal { problem: :bad_command, detail: "the last scan hasn't ended" }
       :slice(size) => {
-        if size is some(bytes) { protocol.check_slice_size(bytes, settings.grid, format) }
+        protocol.check_slice_size(size, settings.grid, format)
         answer_slice(edit connection, edit scan, format, cell_size)
       }
       :end => break

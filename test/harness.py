@@ -30,7 +30,12 @@ def connect(source="127.0.0.1"):
 
 def scan(settings, slices):
     """Streams a whole scan, and returns the lines of the replies."""
-    return talk([f"scan {settings}\n".encode(), *(b"slice\n" + densities for densities in slices), b"end\n"])
+    requests = (raw_slice(densities) if "format=u" in settings else b"slice\n" + densities for densities in slices)
+    return talk([f"scan {settings}\n".encode(), *requests, b"end\n"])
+
+
+def raw_slice(densities):
+    return b"slice bytes=%d\n" % len(densities) + densities
 
 
 def talk(requests):

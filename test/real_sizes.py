@@ -2,7 +2,7 @@
 """Tries the built server on what a simulation can't show: real sockets, sizes and memory."""
 from concurrent.futures import ThreadPoolExecutor
 
-from harness import checkerboards, connect, scan, server, talk
+from harness import checkerboards, connect, raw_slice, scan, server, talk
 
 
 def largest_slices_in_each_format():
@@ -51,8 +51,9 @@ def worst_slices_fit_in_their_room():
 
 
 def slice_that_is_too_short():
-    # Its missing bytes are taken from the "end" that follows it, and then the input runs out.
-    lines = scan("width=4 height=4 bone=1..1 format=u8", [b"\1" * 16, b"\0" * 9])
+    # It's short of the size that it gives. So it takes the "end" after it, and then the input runs out.
+    start = b"scan width=4 height=4 bone=1..1 format=u8\n"
+    lines = talk([start, raw_slice(b"\1" * 16), raw_slice(b"\0" * 16)[:-7], b"end\n"])
     assert lines == ["ready", "ok z=0 open=1", "error unfinished the input stopped before the scan's end"], lines
 
 
@@ -65,13 +66,13 @@ def input_that_stops_at_any_byte():
         ["ok z=2 open=2"],
     ]
     for name, encode in [
-        ("text", lambda row: " ".join(map(str, row)).encode() + b"\n"),
-        ("u8", bytes),
-        ("u16le", lambda row: bytes(byte for density in row for byte in (density, 0))),
+        ("text", lambda row: b"slice\n" + " ".join(map(str, row)).encode() + b"\n"),
+        ("u8", lambda row: raw_slice(bytes(row))),
+        ("u16le", lambda row: raw_slice(bytes(byte for density in row for byte in (density, 0)))),
     ]:
         sent = f"scan width=3 height=1 bone=55..55 min_volume=1 format={name}\n".encode()
         answered = ["ready"]
-        for request, reply in [*zip((b"slice\n" + encode(row) for row in rows), replies), (b"end\n", [])]:
+        for request, reply in [*zip(map(encode, rows), replies), (b"end\n", [])]:
             for size in range(len(request)):
                 lines = talk([sent + request[:size]])
                 assert lines == answered + ["error unfinished the input stopped before the scan's end"], lines

@@ -6,7 +6,7 @@ import time
 from concurrent.futures import ThreadPoolExecutor
 from itertools import takewhile
 
-from harness import connect, server
+from harness import connect, raw_slice, server
 
 GOODBYE = "error shutdown the server is stopping"
 GRACE = 3  # The seconds that a connection gets after SIGTERM, before it's canceled.
@@ -29,7 +29,7 @@ def shutdown_during_a_large_slice():
         replies = connection.makefile()
         connection.sendall(b"scan width=4096 height=4096 bone=1..1 format=u8\n")
         assert replies.readline() == "ready\n"
-        connection.sendall(b"slice\n" + b"\1" * (4096 * 4096 - 1))
+        connection.sendall(raw_slice(b"\1" * (4096 * 4096))[:-1])
         process.terminate()
         time.sleep(GRACE - 0.1)
         connection.sendall(b"\1")
@@ -49,7 +49,7 @@ def server_on_one_core(memory):
 
 def shutdown_with_more_work_than_time():
     # These slices take seconds between them, and begin with a fraction of one left.
-    solid = b"slice\n" + b"\1" * (4096 * 4096)
+    solid = raw_slice(b"\1" * (4096 * 4096))
     with server_on_one_core(memory="16G") as process, contextlib.ExitStack() as stack:
         clients = []
         for source in ["127.0.0.1", "127.0.0.2"]:
@@ -76,7 +76,8 @@ def shutdown_with_more_work_than_time():
 
 def shutdown_during_the_largest_map():
     # The map takes seconds. First it's drawn beside another client, and then with no time left.
-    begin = b"scan width=4096 height=4096 bone=1..1 format=u8 max_air=none map=1 margin=100\nslice\n" + b"\1" * (4096 * 4096)
+    begin = b"scan width=4096 height=4096 bone=1..1 format=u8 max_air=none map=1 margin=100\n"
+    begin += raw_slice(b"\1" * (4096 * 4096))
     with server_on_one_core(memory="16G") as process, connect() as connection, connect("127.0.0.2") as neighbor:
         replies, neighbor_replies = connection.makefile(), neighbor.makefile()
         neighbor.sendall(b"scan width=1 height=1 bone=1..1\n")
@@ -99,7 +100,7 @@ def shutdown_during_the_largest_map():
 
         connection.sendall(begin)
         assert [replies.readline(), replies.readline()] == ["ready\n", "ok z=0 open=1\n"]
-        connection.sendall(b"slice\n" + b"\0" * (4096 * 4096 - 1))
+        connection.sendall(raw_slice(b"\0" * (4096 * 4096))[:-1])
         process.terminate()
         stopped_at = time.monotonic()
         time.sleep(GRACE - 0.4)
@@ -114,7 +115,7 @@ def shutdown_during_the_largest_map():
 def shutdown_wherever_a_client_waits():
     small = b"scan width=2 height=1 bone=1..1 min_volume=1 format=u8\n"
     large = b"scan width=700 height=700 bone=1..1\n"  # An address has room for just one of these.
-    whole = small + b"slice\n\1\1slice bytes=2\n\1\1end\n"
+    whole = small + 2 * raw_slice(b"\1\1") + b"end\n"
     # Each client is answered before the next begins, so the last is left waiting for room.
     requests = [whole[:size] for size in range(len(small), len(whole) + 1)] + [large, whole + large]
     with server(memory="460M") as process, contextlib.ExitStack() as stack:
