@@ -1,8 +1,10 @@
 #!/usr/bin/env python3
 """Checks that a scan that's too large for the built server's memory is told so."""
 import contextlib
+import random
 import re
 import threading
+import time
 
 from harness import checkerboards, connect, raw_slice, server
 
@@ -10,8 +12,11 @@ TOO_LARGE = re.compile(r"error too_large raise STET_MEMORY to at least (\d+M) fo
 OUT_OF_MEMORY = "error out_of_memory raise STET_MEMORY, and begin the scan again\n"
 
 
-def replies_to(settings, slices):
-    """Streams a raw scan, and returns the lines that arrive, even if the connection is then reset."""
+def replies_to(settings, slices, pause=0):
+    """Streams a raw scan, and returns the lines that arrive, even if the connection is then reset.
+
+    It pauses for that many seconds after each hundred lines.
+    """
     with connect() as connection:
 
         def write():
@@ -25,6 +30,8 @@ def replies_to(settings, slices):
                 lines.append(line)
                 if line.startswith("done "):
                     break
+                if len(lines) % 100 == 0:
+                    time.sleep(pause)
         return lines
 
 
@@ -49,5 +56,44 @@ def scan_that_runs_out_is_told():
         assert lines[-1] == "done slices=1 bone_cells=1 pieces=0 piece_cells=0 specks=1 speck_cells=1\n", lines
 
 
+def plain_rock_finishes_in_the_memory_that_it_asks_for():
+    rng = random.Random(1)
+    for map_settings in ["", "map=1 margin=100", "map=2", "map=4096"] * 3:
+        # These are all too large for 16M, which is the least that a server can have.
+        width, height = rng.sample([rng.randint(1000, 4096), rng.randint(1000, 1500)], 2)
+        format, cell = rng.choice([("u8", b"\4"), ("u16le", b"\4\0")])
+        settings = f"width={width} height={height} bone=8..10 max_air=1 format={format} {map_settings}"
+        with server("16M"):
+            lines = replies_to(settings, [])
+        assert lines and (hint := TOO_LARGE.fullmatch(lines[0])), (settings, lines[:1])
+        with server(hint[1]):
+            for _ in range(2):
+                lines = replies_to(settings, [cell * (width * height)] * 3)
+                assert lines[-1].startswith("done slices=3 "), (settings, hint[1], lines[-1])
+
+
+def wherever_memory_runs_out_a_reader_gets_right_lines_and_then_the_reason():
+    # The first two slices leave a slow reader far behind, and those after them need ever more memory.
+    first, second = checkerboards(300)
+    rock = bytes(len(first))
+    slices = [first[:9000] + rock[9000:], rock, first, second, first]
+    settings = "width=300 height=300 bone=1..1 min_volume=1 format=u8 max_air=0 map=1"
+    with server("1G"):
+        whole = replies_to(settings, slices)
+    assert whole[-1].startswith("done "), whole[-1]
+    stops = 0
+    for megabytes in range(16, 32, 2):
+        with server(f"{megabytes}M"):
+            for pause in [0, 0.03] if megabytes == 16 else [0]:
+                lines = replies_to(settings, slices, pause)
+                if lines != whole:
+                    assert lines[-1:] == [OUT_OF_MEMORY], (megabytes, pause, lines[-1:])
+                    assert lines[:-1] == whole[: len(lines) - 1] and "ok z=1 open=0\n" in lines, (megabytes, pause)
+                    stops += 1
+    assert stops >= 2, stops
+
+
 largest_map_is_refused_or_finished()
 scan_that_runs_out_is_told()
+plain_rock_finishes_in_the_memory_that_it_asks_for()
+wherever_memory_runs_out_a_reader_gets_right_lines_and_then_the_reason()
