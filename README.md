@@ -82,11 +82,22 @@ Slices are level, and go from the top down. Two cells touch if they share a face
 - `center` is the mean position of the cells, to two places.
 - `depth` is the fewest cells between any part of the piece and the surface straight above that part, so 0 means that it's exposed on top. The surface is the first cell in each column that isn't air. **Set `max_air` above any noise or packing over the block,** or that's taken for the surface, and the bone is shallower than it's said to be. With `max_air=none`, the surface is the top of the first slice.
 
-A problem gets `error CODE explanation`, and the connection is closed. The codes are `bad_command`, `bad_setting`, `bad_slice`, `unfinished`, `too_many_slices` (over 500,000), `too_long`, `busy`, `idle` and `shutdown`. Pieces that were already reported stand, but a scan is only complete if it ends with `done`. If the connection is cut, ignore a last line that has no line ending.
+A problem gets `error CODE explanation`, and the connection is closed. The codes are `bad_command`, `bad_setting`, `bad_slice`, `unfinished`, `too_many_slices` (over 500,000), `too_long`, `too_large`, `out_of_memory`, `busy`, `idle` and `shutdown`. Pieces that were already reported stand, but a scan is only complete if it ends with `done`. If the connection is cut, ignore a last line that has no line ending.
 
 **`bytes` is taken on trust, so measure it from the data that you send.** If fewer bytes follow, the slice is filled up with whatever you send next, and the pieces and totals may be wrong. A text slice's extra row is only noticed after the slice has been answered, so the pieces in that answer may be wrong.
 
-A typical slice takes about 10 ns and 15 bytes for each cell, and the worst about ten times that, plus the time to send its pieces. Set `STET_MEMORY`, as in `STET_MEMORY=8G`, to limit the server's memory.
+A typical slice takes about 10 ns for each cell, and the worst about ten times that, plus the time to send its pieces.
+
+## Choosing `STET_MEMORY`
+Start the server with `STET_MEMORY` set, as in `STET_MEMORY=8G`, to limit its memory. Otherwise the limit is the container's or the machine's. **A scan can only use three quarters of it,** and this table allows for that. Multiply by `width` times `height`, since the number of slices doesn't matter.
+
+| Bytes of `STET_MEMORY` for each cell of a slice | No map | With a map | For 4096 by 4096 |
+|-|-|-|-|
+| Plain rock, which is the least that's accepted | 20 | 68 | 320M, or 1088M with a map |
+| Bone or noise in up to about a third of the cells | 60 | 100 | 960M, or 1600M |
+| The worst slices | 300 | 360, plus 16 times `min_volume` | 4800M, or 7808M by default |
+
+A scan that doesn't have the first row's memory gets `error too_large` in place of `ready`, with how much to set. One that's accepted may still run out on busier slices, and then gets `error out_of_memory`. Only the last row rules that out. To run several scans at once, set three times the sum of their figures in that row, or some may be told `busy`.
 
 ## A map of how deep to dig
 A map divides the block into squares, from x=0 and y=0, and says how much rock you can take off each with a coarse tool. Squares at the far edges may be smaller. Add `map=1` to the first scan above, and these lines come just before `done`:
@@ -110,7 +121,7 @@ To be exact, each of a square's columns that has a surface is paired with each c
 
 **Specks aren't on the map, so bone that falls into specks isn't protected, unless `min_volume=1`.** The speck at x=4, y=1 above lies under a `-`. A bone that's one cell thick and runs diagonally falls apart into specks, since only faces touch.
 
-A scan that's broken off gets no map. A map typically adds about 30 bytes for each cell of a slice, and on the largest slices it takes a few seconds to draw.
+A scan that's broken off gets no map. On the largest slices, a map takes a few seconds to draw.
 
 ## Millimetres
 Say that the cells are 0.25 mm by 0.04 mm, and the slices are 0.21 mm apart. Begin the first scan above with:
@@ -158,4 +169,5 @@ These are only tested:
 - That a slice which stops partway isn't used. The input is cut at each byte after a small scan has begun, and the commands above are run on folders where one file is too short or too long.
 - That clients don't affect each other's results. They scan different blocks with different settings at once, and beside others that fail or leave.
 - That a shutdown is announced, and doesn't wait for a large slice or map, and that a map doesn't hold up other clients.
+- That plain rock finishes in the memory that `too_large` asks for, and that a scan which runs out is told so, even if it reads slowly.
 - That the largest scans don't overflow, and that memory doesn't grow with the number of slices or pieces, with or without a map.

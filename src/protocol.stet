@@ -21,6 +21,8 @@ pub type Problem =
   | unfinished
   | too_many_slices
   | too_long
+  | too_large
+  | out_of_memory
   | busy
   | idle
   | shutdown

@@ -2,6 +2,7 @@
 import net
 import tasks
 import server/listener { Connection }
+import ./delivery
 import ./dig_map { DigMap }
 import ./grid { Grid }
 import ./millimetres { CellSize }
@@ -16,6 +17,7 @@ pub const options: listener.Options = listener.Options {
   drain_timeout: 3s,
   idle_timeout: 10m,  // Slices may come straight from a scanner, at its pace.
   request_read_timeout: 10m,
+  on_end_timeout: forever,  // `send_goodbye` has its own limits.
   files_per_connection: 0,
   memory_per_connection: 256 << 10,  // This is for its buffers. room.stet accounts for its scan.
 }
@@ -44,6 +46,11 @@ fn serve_scans(edit connection: Connection) {
   loop {
     :scan(settings, format, cell_size) = read_command(edit connection)
       else fail Refusal { problem: :bad_command, detail: "no scan has begun" }
+    if room.megabytes_if_too_large(settings) is some(megabytes) {
+      detail = "raise STET_MEMORY to at least {megabytes}M for this scan"
+      fail Refusal { problem: :too_large, detail }
+    }
+
     connection.flush()  // The last scan's results shouldn't wait for this one's room.
     has_run = room.run_when_free(settings, () => {
       // A client that has only stopped sending can still read why it got no totals.
@@ -226,8 +233,21 @@ pub fn send_goodbye(socket: net.Conn, reason: listener.EndReason) {
     :idle => Refusal { problem: :idle, detail: "nothing arrived for too long" }
     :draining => Refusal { problem: :shutdown, detail: "the server is stopping" }
     :too_long => Refusal { problem: :too_long, detail: "a line is too long" }
+    :stopped(:memory) => {
+      detail = "raise STET_MEMORY, and begin the scan again"
+      return send_last(socket, Refusal { problem: :out_of_memory, detail })
+    }
     :stopped(_) | :closed | :aborted => return
   }
 
-  _ = Net.write(socket, protocol.refusal_line(refusal))
+  _ = tasks.limit_waits(2s, () => Net.write(socket, protocol.refusal_line(refusal)))
+}
+
+// A stopped connection is reset, which would lose whatever a slow reader hasn't received. This
+// never lands inside a line, since a socket takes no more after a write that was interrupted.
+fn send_last(socket: net.Conn, refusal: Refusal) {
+  line = protocol.refusal_line(refusal)
+  if tasks.idle_write_timeout(delivery.max_stall, () => Net.write(socket, line)) is :sent {
+    delivery.finish(socket)
+  }
 }
