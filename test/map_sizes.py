@@ -2,7 +2,7 @@
 """Tries maps on the built server, at real sizes and with little memory."""
 import time
 
-from harness import checkerboards, connect, scan, server, talk
+from harness import checkerboards, connect, raw_slice, scan, server, talk
 
 
 def map_of(lines):
@@ -31,6 +31,24 @@ def finest_map_with_the_widest_margin():
         if y >= side - 101:
             row[-101:] = ["0:2"] * 101
         assert line == f"map y={y}..{y} {' '.join(row)}", y
+
+
+def last_slice_is_answered_before_the_map_is_drawn():
+    rock = b"\4" * (4096 * 4096)
+    with connect() as connection:
+        replies = connection.makefile()
+        connection.sendall(b"scan width=4096 height=4096 bone=8..10 format=u8 max_air=1 min_volume=1 map=1 margin=100\n")
+        connection.sendall(raw_slice(rock) + raw_slice(b"\x09" + rock[1:]))
+        assert [replies.readline() for _ in range(3)] == ["ready\n", "ok z=0 open=0\n", "ok z=1 open=1\n"]
+        connection.sendall(raw_slice(rock) + b"end\n")
+        sent_at = time.monotonic()
+        assert replies.readline() == "piece id=1 volume=1 x=0..0 y=0..0 z=1..1 center=0.00,0.00,1.00 depth=1\n"
+        assert replies.readline() == "ok z=2 open=0\n"
+        answered_at = time.monotonic()
+        assert replies.readline().startswith("map y=0..0 0:1 ")
+        # The map takes many times as long as the slice.
+        for_slice, for_map = answered_at - sent_at, time.monotonic() - answered_at
+        assert for_slice < for_map, (for_slice, for_map)
 
 
 def deepest_piece():
@@ -89,6 +107,7 @@ def room_is_set_aside_for_the_map():
 
 with server(memory="4G"):
     finest_map_with_the_widest_margin()
+    last_slice_is_answered_before_the_map_is_drawn()
     deepest_piece()
     scan_that_is_broken_off()
 
