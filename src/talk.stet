@@ -37,11 +37,19 @@ pub fn handle_connection(edit connection: Connection) {
   }
 }
 
+// `send` holds a reply back while more input is waiting, so it mustn't be followed by anything slow
+// without a flush. A read of the socket flushes by itself.
+spec fn holds_nothing_back() -> Bool {
+  after Connection.send returned _ { Connection.flush returned _ }
+}
+
 fn serve_scans(edit connection: Connection) {
   // A scan has the settings, the format and the size of cell that the client asked for.
   claim before run_scan(_, settings, format, cell_size) {
     last read_command returned command and command == :scan(settings, format, cell_size)
   }
+
+  claim before room.run_when_free(_, _) { holds_nothing_back() }
 
   loop {
     :scan(settings, format, cell_size) = read_command(edit connection)
@@ -109,6 +117,8 @@ fn run_scan(edit connection: Connection, settings: Settings, format: Format, cel
 
   // A slice's pieces are sent before the next command is read.
   claim before read_command(_) { send_pieces.calls.size == read_slice.calls.size }
+
+  claim before Scan.finish(_) { holds_nothing_back() }
 
   // The totals are the finished scan's.
   claim before protocol.totals_line(totals) {
