@@ -31,4 +31,4 @@
 - A scan that's larger than its address's share, or than the whole, is let in as the only one there. If it does run out of memory, `out_of_memory` follows the lines that had been sent, which may stop partway through a reply. If it's stopped in the middle of a line, it's only reset.
 - `too_large` goes by the size of a slice and whether there's a map, and comes without waiting for room. A development build asks for a third more than README.md says.
 - A shutdown doesn't wait for scans to end, and a scan can't be resumed. Busy connections get about 3 seconds, and are then told `shutdown`, even partway through a slice. One that's still being sent pieces or a map may be cut off instead, even in the middle of a line.
-- A map is sent only in the reply to `end`, so a scan that's broken off gets none. That reply, with its pieces, begins once the map has been drawn. A shutdown may leave none of it, or stop it partway through the map, with no `done`.
+- A map is sent only in the reply to `end`, so a scan that's broken off gets none. That reply, with its pieces, begins once the map has been drawn, but the last slice's reply doesn't wait for it. A shutdown may leave none of it, or stop it partway through the map, with no `done`.

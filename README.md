@@ -148,6 +148,7 @@ These hold for a whole scan of any size, with any settings, after each slice and
 - The totals are the true numbers of slices, bone cells, pieces, specks and their cells.
 - A connection's scan has the settings that were read, and gets each slice that was read, once. The slice's pieces are described before the next command is read, and `done` is written from that scan's totals.
 - No raw slice is read unless its command gave a size, and that's the size of a slice.
+- The replies so far are flushed before a map is drawn, and before a scan waits for room.
 - A connection describes just the pieces that its scan finds, each once unless it's cut off first. It describes those that are still open only after it has read `end`, so a scan that's broken off reports none of them.
 
 A map is drawn from `map`, `margin`, and each column's surface and highest cell of a piece. The drawing is proved, but that it's given the right ones is only tested. src/dig_map_spec.stet has the terms.

@@ -146,6 +146,7 @@ fn run_scan(edit connection: Connection, settings: Settings, format: Format, cel
     }
   }
 
+  connection.flush()  // The last slice's reply shouldn't wait for the map.
   (pieces, totals, map) = scan.finish() catch Canceled(_) { fail shutdown(edit connection) }
   send_pieces(edit connection, pieces, totals, cell_size)
   if map is some(drawn) { send_map(edit connection, drawn, cell_size) }
