@@ -160,6 +160,25 @@ test "a scan may pause for ten minutes, and is then dropped with its open piece"
   })
 }
 
+// Sends a request, and then reads nothing for a while. It returns all that arrives in the end.
+fn send_and_pause(connection: Str, request: [u8], pause: Duration) -> Text {
+  before = write_bytes(connection, request, 0s).bytes().utf8_lossy()
+  wait(pause)
+  before + send(connection, "")
+}
+
+test "a reader may pause for ten minutes while pieces are waiting, and is then dropped"
+    with scenarios {
+  with_server(() => {
+    row = "9 4 ".repeat(2048)
+    request = "scan width=4096 height=1 bone=9..9 min_volume=1\nslice\n{row}\nend\n"
+    whole = send("a", request)
+    expect whole.size > 128 << 10
+    expect send_and_pause("b", request, 9m) == whole
+    expect not send_and_pause("c", request, 11m).contains("done ")
+  })
+}
+
 test "a shutdown doesn't wait for an idle client, or report its open piece" with scenarios {
   with_server(() => {
     expect send("a", "{small_scan}slice\n5 5 5\n") == "ready\nok z=0 open=1\n"

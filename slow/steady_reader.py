@@ -1,0 +1,32 @@
+#!/usr/bin/env python3
+"""Reads replies slowly, in real time. It takes minutes, so the gate doesn't run it.
+
+    stet build && PROGRAM=tmp/main PORT=7070 slow/steady_reader.py
+"""
+import sys
+import time
+from pathlib import Path
+
+sys.path.append(str(Path(__file__).parent.parent / "test"))
+from harness import checkerboards, connect, raw_slice, server
+
+
+def one_checkerboard(side):
+    start = f"scan width={side} height={side} bone=1..1 format=u8 min_volume=1\n".encode()
+    return start + raw_slice(checkerboards(side)[0]) + b"end\n"
+
+
+def steady_reader_gets_every_piece():
+    with connect() as connection:
+        connection.sendall(one_checkerboard(1000))
+        replies, lines = connection.makefile(), []
+        while len(lines) < 500_003:
+            lines.append(replies.readline())
+            if len(lines) <= 25 * 120:
+                time.sleep(1 / 25)
+    assert [line.split()[1] for line in lines[2:-1]] == [f"id={id}" for id in range(1, 500_001)]
+    assert lines[-1] == "done slices=1 bone_cells=500000 pieces=500000 piece_cells=500000 specks=0 speck_cells=0\n"
+
+
+with server(memory="8G"):
+    steady_reader_gets_every_piece()
