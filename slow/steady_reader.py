@@ -1,5 +1,5 @@
 #!/usr/bin/env python3
-"""Reads replies slowly, in real time. It takes minutes, so the gate doesn't run it.
+"""Reads replies slowly, in real time. It takes ten minutes, so the gate doesn't run it.
 
     stet build && PROGRAM=tmp/main PORT=7070 slow/steady_reader.py
 """
@@ -8,17 +8,12 @@ import time
 from pathlib import Path
 
 sys.path.append(str(Path(__file__).parent.parent / "test"))
-from harness import checkerboards, connect, raw_slice, server
-
-
-def one_checkerboard(side):
-    start = f"scan width={side} height={side} bone=1..1 format=u8 min_volume=1\n".encode()
-    return start + raw_slice(checkerboards(side)[0]) + b"end\n"
+from harness import ENDINGS, begin_unread_scan, connect, one_checkerboard, server
 
 
 def steady_reader_gets_every_piece():
     with connect() as connection:
-        connection.sendall(one_checkerboard(1000))
+        connection.sendall(one_checkerboard(1000) + b"end\n")
         replies, lines = connection.makefile(), []
         while len(lines) < 500_003:
             lines.append(replies.readline())
@@ -29,4 +24,11 @@ def steady_reader_gets_every_piece():
 
 
 with server(memory="8G"):
+    # Whichever way their input ends, these read nothing for nearly ten minutes.
+    late_readers = [(begin_unread_scan(last_input), last_line) for last_input, last_line in ENDINGS]
+    read_at = time.monotonic() + 570
     steady_reader_gets_every_piece()
+    time.sleep(read_at - time.monotonic())
+    for connection, last_line in late_readers:
+        lines = connection.makefile().read().splitlines()
+        assert sum(line.startswith("piece ") for line in lines) == 800 and lines[-1].startswith(last_line), lines[-1]

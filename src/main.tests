@@ -179,6 +179,23 @@ test "a reader may pause for ten minutes while pieces are waiting, and is then d
   })
 }
 
+test "no pause of under ten minutes loses any line, whichever reply is waiting" with scenarios {
+  with_server(() => {
+    row = "9 4 ".repeat(2048)
+    dotted = "scan width=4096 height=1 bone=9..9 min_volume=1\nslice\n{row}\n"
+    request = each(
+      "{dotted}slice\n{"4 ".repeat(4096)}\n",
+      "{dotted}end\n{dotted}end\n",
+      "{dotted}end\ndig\n",
+      "scan width=64 height=1024 bone=9..9 max_air=0 map=1\nend\n",
+      "scan width=1 height=1 bone=9..9\n" + "slice\n4\n".repeat(7000),
+    )
+    whole = send("a", request)
+    expect whole.size > 100_000
+    expect send_and_pause("b", request, each(61s, 598s)) == whole
+  })
+}
+
 test "a shutdown doesn't wait for an idle client, or report its open piece" with scenarios {
   with_server(() => {
     expect send("a", "{small_scan}slice\n5 5 5\n") == "ready\nok z=0 open=1\n"
