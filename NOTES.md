@@ -26,7 +26,7 @@
 - Air below the surface is a cavity, and counts toward depth as rock does.
 - In format `u8`, a bone range that begins above 255 is refused, since it could find nothing.
 - A command may have 256 bytes, and a row of text 256 more than 8 for each cell. Lines end in LF or CR LF, and a blank one is an error.
-- A client may be silent for ten minutes, and take ten minutes over one slice. One that reads nothing for a minute while replies are waiting is dropped.
+- A client may be silent for ten minutes, and take ten minutes over one slice. One that isn't seen to read for ten minutes while replies are waiting is dropped. Reading is only seen in steps, so that can happen to one that reads under 1,000 bytes a second. A connection that has ended its input, or been refused, stays open on the same terms until its last lines are received.
 - A scan sets aside 224 bytes for each cell of a slice, which is enough for the worst slices. With a map it's 256, plus 12 times `min_volume` rounded up to an even number, so 352 by default. Scans share half of the server's memory, and one address gets half of that. A scan that finds no room within 5 seconds is told `busy`.
 - A scan that's larger than its address's share, or than the whole, is let in as the only one there. If it does run out of memory, `out_of_memory` follows the lines that had been sent, which may stop partway through a reply. If it's stopped in the middle of a line, it's only reset.
 - `too_large` goes by the size of a slice and whether there's a map, and comes without waiting for room. A development build asks for a third more than README.md says.

@@ -84,6 +84,8 @@ Slices are level, and go from the top down. Two cells touch if they share a face
 
 A problem gets `error CODE explanation`, and the connection is closed. The codes are `bad_command`, `bad_setting`, `bad_slice`, `unfinished`, `too_many_slices` (over 500,000), `too_long`, `too_large`, `out_of_memory`, `busy`, `idle` and `shutdown`. Pieces that were already reported stand, but a scan is only complete if it ends with `done`. If the connection is cut, ignore a last line that has no line ending.
 
+**Read at least 1,000 bytes a second while replies are waiting,** which is about 13 piece lines. A reader is dropped after ten minutes with no progress, but its system only reports progress in steps, of up to about 360 KB. A receive buffer of over 6 MB may take larger steps, and need a faster pace. A client that sends nothing for ten minutes is told `idle`, even if it's still reading what it has already received.
+
 **`bytes` is taken on trust, so measure it from the data that you send.** If fewer bytes follow, the slice is filled up with whatever you send next, and the pieces and totals may be wrong. A text slice's extra row is only noticed after the slice has been answered, so the pieces in that answer may be wrong.
 
 A typical slice takes about 10 ns for each cell, and the worst about ten times that, plus the time to send its pieces.
@@ -169,6 +171,7 @@ These are only tested:
 - Reading `cell_mm`, converting the right box and depth for each line, and writing the result. Random blocks with random cell sizes are compared with the flood fill, with and without a map.
 - That a slice which stops partway isn't used. The input is cut at each byte after a small scan has begun, and the commands above are run on folders where one file is too short or too long.
 - That clients don't affect each other's results. They scan different blocks with different settings at once, and beside others that fail or leave.
+- That a reader which is slow, or pauses for under ten minutes, gets every line, however its input ends. slow/steady_reader.py tries that in real time.
 - That a shutdown is announced, and doesn't wait for a large slice or map, and that a map doesn't hold up other clients.
 - That plain rock finishes in the memory that `too_large` asks for, and that a scan which runs out is told so, even if it reads slowly.
 - That the largest scans don't overflow, and that memory doesn't grow with the number of slices or pieces, with or without a map.

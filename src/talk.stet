@@ -17,6 +17,7 @@ pub const options: listener.Options = listener.Options {
   drain_timeout: 3s,
   idle_timeout: 10m,  // Slices may come straight from a scanner, at its pace.
   request_read_timeout: 10m,
+  write_timeout: delivery.max_stall,
   on_end_timeout: forever,  // `send_goodbye` has its own limits.
   files_per_connection: 0,
   memory_per_connection: 256 << 10,  // This is for its buffers. room.stet accounts for its scan.
@@ -34,6 +35,8 @@ pub fn handle_connection(edit connection: Connection) {
   // A refusal closes the connection, since what follows may be the rest of a slice.
   serve_scans(edit connection) catch Refusal(refusal) {
     connection.send(protocol.refusal_line(refusal))
+    connection.flush()
+    delivery.finish(connection.socket)
   }
 }
 
@@ -239,24 +242,31 @@ fn read_command(edit connection: Connection) -> Command {
 
 // The listener calls this whenever a connection ends, unless handle_connection returned normally.
 pub fn send_goodbye(socket: net.Conn, reason: listener.EndReason) {
-  refusal = match reason {
-    :full => busy()
-    :idle => Refusal { problem: :idle, detail: "nothing arrived for too long" }
-    :draining => Refusal { problem: :shutdown, detail: "the server is stopping" }
-    :too_long => Refusal { problem: :too_long, detail: "a line is too long" }
+  match reason {
+    :full => send_briefly(socket, busy())
+    :idle =>
+      send_briefly(socket, Refusal { problem: :idle, detail: "nothing arrived for too long" })
+    :draining =>
+      send_briefly(socket, Refusal { problem: :shutdown, detail: "the server is stopping" })
+    :too_long =>
+      send_patiently(socket, Refusal { problem: :too_long, detail: "a line is too long" })
+
+    // This can't land inside a line, since a socket takes no more after a write was interrupted.
     :stopped(:memory) => {
       detail = "raise STET_MEMORY, and begin the scan again"
-      return send_last(socket, Refusal { problem: :out_of_memory, detail })
+      send_patiently(socket, Refusal { problem: :out_of_memory, detail })
     }
-    :stopped(_) | :closed | :aborted => return
+    :closed => delivery.finish(socket)
+    :stopped(_) | :aborted => {}
   }
+}
 
+// For when the client has had its time, or the server has none to give.
+fn send_briefly(socket: net.Conn, refusal: Refusal) {
   _ = tasks.limit_waits(2s, () => Net.write(socket, protocol.refusal_line(refusal)))
 }
 
-// A stopped connection is reset, which would lose whatever a slow reader hasn't received. This
-// never lands inside a line, since a socket takes no more after a write that was interrupted.
-fn send_last(socket: net.Conn, refusal: Refusal) {
+fn send_patiently(socket: net.Conn, refusal: Refusal) {
   line = protocol.refusal_line(refusal)
   if tasks.idle_write_timeout(delivery.max_stall, () => Net.write(socket, line)) is :sent {
     delivery.finish(socket)
