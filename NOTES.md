@@ -1,8 +1,5 @@
 # Notes
 
-## Open questions
-- **May a depth in millimetres be rounded up?** The ticket for `cell_mm` asks for the nearest tenth, with halves up, but rules 5 and 8 forbid a depth that's more than the true one. Under one cell of 0.25 mm, the map would say 0.3, and that cuts into the bone. With cells of 0.01 mm it could take five whole cells of it. So `depth_mm` and a map's D are rounded down, which is a tenth less than the ticket's answer just where that would be too deep. Sizes are rounded as the ticket says, and all of its cases hold.
-
 ## Rules that must always hold
 1. Regions that join, even in a later slice, are reported as one piece, and regions that never touch are never reported as one.
 2. Every cell in the bone range is counted exactly once, in a piece or among the specks, and no other cell is counted.
