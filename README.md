@@ -96,7 +96,7 @@ Start the server with `STET_MEMORY` set, as in `STET_MEMORY=8G`, to limit its me
 | Bytes of `STET_MEMORY` for each cell of a slice | No map | With a map | For 4096 by 4096 |
 |-|-|-|-|
 | Plain rock, which is the least that's accepted | 20 | 68 | 320M, or 1088M with a map |
-| Bone or noise in up to about a third of the cells | 60 | 100 | 960M, or 1600M |
+| Bone or random noise in a third of the cells | About 60 | About 100 | 960M, or 1600M |
 | The worst slices | 300 | 360, plus 16 times `min_volume` | 4800M, or 7808M by default |
 
 A scan that doesn't have the first row's memory gets `error too_large` in place of `ready`, with how much to set. One that's accepted may still run out on busier slices, and then gets `error out_of_memory`. Only the last row rules that out. To run several scans at once, set three times the sum of their figures in that row, or some may be told `busy`.
