@@ -150,6 +150,34 @@ test "a command that's unknown or out of turn closes the connection" with scenar
   })
 }
 
+test "a command may have 256 bytes, and a row 8 more for each cell, before either line ending"
+    with scenarios {
+  with_server(() => {
+    ending = each("\n", "\r\n")
+    too_long = "error too_long a line is too long\n"
+    command = "scan width=1 height=1 bone=8..10"
+    expect send("a", command.pad_end(256) + ending) == "ready\n"
+    expect send_last("b", command.pad_end(257) + ending) == too_long
+
+    start = "scan width=2 height=1 bone=8..10\nslice\n"
+    expect send("c", start + "9 9".pad_end(272) + ending) == "ready\nok z=0 open=1\n"
+    expect send_last("d", start + "9 9".pad_end(273) + ending) == "ready\n{too_long}"
+  })
+}
+
+test "a text slice's extra row is taken for a command, after the slice is answered" with scenarios {
+  with_server(() => {
+    start = "scan width=1 height=2 bone=8..10 min_volume=1\n"
+    expect send_last("a", "{start}slice\n4\n9\nslice\n4\n4\n9\n").lines() == [
+      "ready",
+      "ok z=0 open=1",
+      "piece id=1 volume=1 x=0..0 y=1..1 z=0..0 center=0.00,1.00,0.00 depth=0",
+      "ok z=1 open=0",
+      "error bad_command expected scan, slice or end",
+    ]
+  })
+}
+
 test "a scan may pause for ten minutes, and is then dropped with its open piece" with scenarios {
   with_server(() => {
     _ = send("a", small_scan)
@@ -298,6 +326,17 @@ test "with no air, even a density of 0 can be bone" with scenarios {
   with_server(() => {
     start = "scan width=1 height=1 bone=0..5 min_volume=1 map=1 max_air=none"
     expect send("a", "{start}\nslice\n7\nslice\n0\nend\n").contains(" depth=1\nmap y=0..0 1:1\n")
+  })
+}
+
+test "with no air, each column has a surface once there's a slice" with scenarios {
+  with_server(() => {
+    start = "scan width=2 height=1 bone=8..10 max_air=none map=1\n"
+    expect send("a", "{start}end\n").lines()[1] == "map y=0..0 . ."
+    expect send("b", "{start}slice\n0 9\nend\n").lines()[2..] == [
+      "map y=0..0 - -",
+      "done slices=1 bone_cells=1 pieces=0 piece_cells=0 specks=1 speck_cells=1",
+    ]
   })
 }
 

@@ -83,6 +83,23 @@ test "whatever else is given, a map needs max_air, and a scan without one doesn'
   }
 }
 
+test "of several bad settings, the same one is always named" {
+  start = "scan width=1 height=1 bone=300..400"
+  bad = [
+    ("cell_mm=0", "cell_mm must be N or X,Y,Z, each above 0 and at most 10, with up to 6 decimals"),
+    ("format=u8", "bone must begin below 256 in format u8"),
+    ("map=1", "map needs max_air, which may be none if the scan has no air"),
+    ("min_volume=101", "min_volume must be at most 100 with map"),
+    ("margin=101", "margin must be a number from 0 to 100"),
+    ("max_air=300", "max_air must be a density below the bone range, or none"),
+  ]
+  var line = "{start}"
+  for (setting, detail) in bad {
+    line.add(" {setting}")
+    expect refusal_of(line) == "error bad_setting {detail}\n"
+  }
+}
+
 fn cell_size_of(value: Str) -> CellSize? {
   :scan(_, _, cell_size) =
     parse_command("scan width=1 height=1 bone=8..10 cell_mm={value}") else panic("it's a scan")

@@ -6,7 +6,7 @@ import re
 import threading
 import time
 
-from harness import checkerboards, connect, raw_slice, server
+from harness import checkerboards, connect, raw_slice, server, talk
 
 TOO_LARGE = re.compile(r"error too_large raise STET_MEMORY to at least (\d+M) for this scan\n")
 OUT_OF_MEMORY = "error out_of_memory raise STET_MEMORY, and begin the scan again\n"
@@ -46,6 +46,27 @@ def largest_map_is_refused_or_finished():
     with server("2G"):
         lines = replies_to(settings, slices)
         assert lines[-1] == "done slices=3 bone_cells=1 pieces=1 piece_cells=1 specks=0 speck_cells=0\n", lines[-1]
+
+
+def too_large_comes_after_earlier_replies_and_bad_settings():
+    small = b"scan width=1 height=1 bone=8..10 min_volume=1\nslice\n9\nend\n"
+    large = b"scan width=4096 height=4096 bone=8..10"
+    with server("100M"):
+        *replies, plain = talk([small + large + b"\n"])
+        [without_air] = talk([large + b" map=1\n"])
+        [mapped] = talk([large + b" map=1 max_air=1\n"])
+    assert replies == [
+        "ready",
+        "ok z=0 open=1",
+        "piece id=1 volume=1 x=0..0 y=0..0 z=0..0 center=0.00,0.00,0.00 depth=0",
+        "done slices=1 bone_cells=1 pieces=1 piece_cells=1 specks=0 speck_cells=0",
+    ], replies
+    assert without_air == "error bad_setting map needs max_air, which may be none if the scan has no air", without_air
+    # `stet build` asks for the first two, and a development build for the others.
+    assert [plain, mapped] in [
+        [f"error too_large raise STET_MEMORY to at least {limit} for this scan" for limit in limits]
+        for limits in [("320M", "1088M"), ("427M", "1451M")]
+    ], (plain, mapped)
 
 
 def scan_that_runs_out_is_told():
@@ -94,6 +115,7 @@ def wherever_memory_runs_out_a_reader_gets_right_lines_and_then_the_reason():
 
 
 largest_map_is_refused_or_finished()
+too_large_comes_after_earlier_replies_and_bad_settings()
 scan_that_runs_out_is_told()
 plain_rock_finishes_in_the_memory_that_it_asks_for()
 wherever_memory_runs_out_a_reader_gets_right_lines_and_then_the_reason()
