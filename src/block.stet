@@ -3,9 +3,9 @@
 part proofs/block
 
 import ./grid { Grid, are_neighbors }
-import ./piece { Piece, is_made_of, parts_of }
+import ./measurements { Measurements, is_made_of, parts_of }
 import ./regions {
-  Label, Regions, Selection, Slice, is_continued, is_label, not_continued, runs_into,
+  Label, Region, Regions, Selection, Slice, is_continued, is_label, not_continued, runs_into,
 }
 import ./scan { Density, Settings }
 import ./surface
@@ -44,11 +44,11 @@ spec fn touch(a: Cell, b: Cell) -> Bool { a.is_bone and b.is_bone and share_a_fa
 
 // A block's bone, divided into regions. Each cell's owner is the position of its region in
 // `regions()`, or else `no_region`.
-pub spec data Division { owners: List<Int> = [], ended: List<Piece> = [], open: List<Piece> = [] }
+pub spec data Division { owners: List<Int> = [], ended: List<Region> = [], open: List<Region> = [] }
 
 const no_region = -1
 
-pub spec fn Division.regions(self) -> [Piece] { @ended + @open }
+pub spec fn Division.regions(self) -> [Region] { @ended + @open }
 
 pub spec fn Division.is_right_for(self, cells: [Cell]) -> Bool {
   opaque
@@ -106,11 +106,16 @@ spec fn Division.measures_its_cells(self, cells: [Cell]) -> Bool {
   }
 }
 
-spec fn measures(cells: [Cell]) -> [Piece] { cells.map(cell => cell.measure()) }
+spec fn measures(cells: [Cell]) -> [Measurements] { cells.map(cell => cell.measure()) }
 
 // A spec needs a value for every input. `bone_fits_its_measure` shows that bone takes no default.
-spec fn Cell.measure(self) -> Piece {
-  Piece.of_cell(u32.of(@x) else 0, u32.of(@y) else 0, u32.of(@z) else 0, u32.of(@depth) else 0)
+spec fn Cell.measure(self) -> Measurements {
+  Measurements.of_cell(
+    u32.of(@x) else 0,
+    u32.of(@y) else 0,
+    u32.of(@z) else 0,
+    u32.of(@depth) else 0,
+  )
 }
 
 // The bone in the latest slice belongs to the open regions, just as its labels say.
@@ -146,7 +151,7 @@ pub proof fn digging_to_its_depth_is_safe(
   }
 
   bone_is_below_the_surface(slices, settings)
-  piece.no_part_is_shallower(
+  measurements.no_part_is_shallower(
     division.regions()[division.owners[at]],
     division.owners,
     measures(cells),
@@ -157,7 +162,7 @@ pub proof fn digging_to_its_depth_is_safe(
 pub proof fn bone_fits_its_measure(slices: [List<Density>], settings: Settings) {
   require slices.size <= scan.max_slices
   claim every cell in cells_of(slices, settings) {
-    Piece { x, y, z, depth, .. } = cell.measure()
+    Measurements { x, y, z, depth, .. } = cell.measure()
     not cell.is_bone
       or (x.low == cell.x and y.low == cell.y and z.low == cell.z and depth == cell.depth)
   }

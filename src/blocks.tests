@@ -246,7 +246,7 @@ pub fn Block.expected_reply(self) -> Text { @expected_replies().join("") }
 pub fn Block.expected_replies(self) -> List<Text> {
   min_volume = @min_volume else 8
   bone = @bone()
-  regions = flood_fill.pieces_of(bone)
+  regions = flood_fill.regions_of(bone)
   pieces = regions.filter(cells => cells.size >= min_volume)
   specks = regions.filter(cells => cells.size < min_volume)
   var replies: List<Text> = ["ready\n"]
@@ -259,7 +259,7 @@ pub fn Block.expected_replies(self) -> List<Text> {
     }
 
     if z < @densities.size {
-      open = flood_fill.pieces_of(bone.filter(cell => cell.z <= z))
+      open = flood_fill.regions_of(bone.filter(cell => cell.z <= z))
         .count(cells => flood_fill.last_slice(cells) == z)
       reply.add("ok z={z} open={open}\n")
     } else {

@@ -3,10 +3,10 @@
 
 pub data Cell { x: Int, y: Int, z: Int }
 
-// Returns the cells of each connected piece. The pieces come in the order that they end, and those
+// Returns the cells of each region. The regions come in the order that they end, and those
 // that end together are in the order of their first cells in their last slice.
-pub fn pieces_of(bone: [Cell]) -> List<List<Cell>> {
-  var unvisited = Set.of(bone), pieces = List<List<Cell>>()
+pub fn regions_of(bone: [Cell]) -> List<List<Cell>> {
+  var unvisited = Set.of(bone), regions = List<List<Cell>>()
   for start in bone.sorted_by(cell => (-cell.z, cell.y, cell.x)) {
     if not unvisited.has(start) { continue }
     unvisited.swap_remove(start)
@@ -24,14 +24,14 @@ pub fn pieces_of(bone: [Cell]) -> List<List<Cell>> {
       at += 1
     }
 
-    pieces.push(found)
+    regions.push(found)
   }
 
-  pieces.sorted_by(cells => last_slice(cells))
+  regions.sorted_by(cells => last_slice(cells))
 }
 
 pub fn last_slice(cells: [Cell]) -> Int { highest(cells.map(cell => cell.z)) }
 
-pub fn lowest(numbers: [Int]) -> Int { numbers.min() else panic("a piece has a cell") }
+pub fn lowest(numbers: [Int]) -> Int { numbers.min() else panic("a region has a cell") }
 
-pub fn highest(numbers: [Int]) -> Int { numbers.max() else panic("a piece has a cell") }
+pub fn highest(numbers: [Int]) -> Int { numbers.max() else panic("a region has a cell") }

@@ -178,7 +178,7 @@ test "a text slice's extra row is taken for a command, after the slice is answer
   })
 }
 
-test "a scan may pause for ten minutes, and is then dropped with its open piece" with scenarios {
+test "a scan may pause for ten minutes, and is then dropped with its open region" with scenarios {
   with_server(() => {
     _ = send("a", small_scan)
     wait(9m)
@@ -224,7 +224,7 @@ test "no pause of under ten minutes loses any line, whichever reply is waiting" 
   })
 }
 
-test "a shutdown doesn't wait for an idle client, or report its open piece" with scenarios {
+test "a shutdown doesn't wait for an idle client, or report its open region" with scenarios {
   with_server(() => {
     expect send("a", "{small_scan}slice\n5 5 5\n") == "ready\nok z=0 open=1\n"
     since = checkpoint()

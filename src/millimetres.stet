@@ -1,6 +1,7 @@
 // Turns measurements in cells into millimetres. Only replies are converted, so a scan never sees
 // the size of its cells.
-import ./piece { Extent, Piece }
+import ./measurements { Extent }
+import ./scan { Piece }
 
 pub const max_edge = 10
 

@@ -1,12 +1,14 @@
+import ./measurements { Measurements }
+
 fn cube(edge: Edge) -> CellSize { CellSize { x: edge, y: edge, z: edge } }
 
 test "a size counts both ends of the box, by each axis's own edge" {
-  piece = Piece.of_cell(4, 7, 1, depth: 1).joined(Piece.of_cell(5, 9, 5, depth: 5))
+  piece = Measurements.of_cell(4, 7, 1, depth: 1).joined(Measurements.of_cell(5, 9, 5, depth: 5))
   expect CellSize { x: 0.1, y: 1, z: 10 }.size_of(piece) == [0.2, 3.0, 50.0]
 }
 
 test "a size is rounded to the nearest tenth, with halves going up" {
-  cell = Piece.of_cell(0, 0, 0, depth: 0)
+  cell = Measurements.of_cell(0, 0, 0, depth: 0)
   expect CellSize { x: 0.249999, y: 0.25, z: 0.35 }.size_of(cell) == [0.2, 0.3, 0.4]
   expect CellSize { x: 0.000001, y: 0.05, z: 9.95 }.size_of(cell) == [0.0, 0.1, 10.0]
 }

@@ -2,8 +2,7 @@
 import ./dig_map { DigMap, MapSettings, Margin }
 import ./grid { Grid }
 import ./millimetres { CellSize, Edge, Length }
-import ./piece { Piece }
-import ./scan { Density, DensityRange, Settings, Totals }
+import ./scan { Density, DensityRange, Piece, Settings, Totals }
 
 pub const max_command_size = 256
 

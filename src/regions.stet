@@ -1,15 +1,19 @@
 // Follows connected regions of bone from one slice to the next.
 //
-// Only the latest slice is kept. Each of its bone cells has a label, which says what open piece it
-// belongs to. All that's known of the earlier slices is in those pieces' measurements.
+// Only the latest slice is kept. Each of its bone cells has a label, which says what open region it
+// belongs to. All that's known of the earlier slices is in those regions' measurements.
 part regions_spec, proofs/regions
 
 import graph { UnionFind }
 import tasks
 import ./grid { Grid, are_neighbors }
-import ./piece { Piece, is_made_of, total_volume }
+import ./measurements { Measurements, is_made_of, total_volume }
 
-// A position in a list of open pieces.
+// A region is bone cells that are connected, as far as the slices so far show. It's open while it
+// reaches the latest slice, and ends at the first slice that doesn't continue it.
+pub type Region = Measurements
+
+// A position in a list of open regions.
 pub type Label = u32 where it < grid.max_side * grid.max_side
 
 // `tops` has the z of the block's surface above each bone cell.
@@ -18,8 +22,8 @@ pub data Slice { z: u32, is_bone: [Bool], tops: [u32] }
 pub type Regions {
   pub readonly grid: Grid,
   pub readonly labels: List<Label?>,
-  // The pieces that reach the latest slice, in the order of their first cells there.
-  pub readonly open: List<Piece> = [],
+  // The regions that reach the latest slice, in the order of their first cells there.
+  pub readonly open: List<Region> = [],
 }
   claim @labels.size == @grid.cell_count()
 
@@ -30,23 +34,23 @@ pub fn Regions.new(grid: Grid) -> Regions {
   Regions { grid, labels: List<Label?>.filled(grid.cell_count(), none) }
 }
 
-// Adds the next slice, and returns the pieces that it doesn't continue. A failure leaves the
+// Adds the next slice, and returns the regions that it doesn't continue. A failure leaves the
 // regions half changed, and of no more use.
-pub fn Regions.add_slice(edit self, slice: Slice) -> List<Piece> fails Canceled {
+pub fn Regions.add_slice(edit self, slice: Slice) -> List<Region> fails Canceled {
   require slice.is_bone.size == @grid.cell_count()
 
-  // Each bone cell is added to one piece, and no piece is lost or counted twice.
+  // Each bone cell is added to one region, and no region is lost or counted twice.
   claim if succeeds {
     total_volume(@open) + total_volume(result)
       == total_volume(old @open) + slice.is_bone.count_of(true)
   }
 
-  // A piece is returned exactly when nothing continues it: never sooner, and never later.
+  // A region is returned exactly when nothing continues it: never sooner, and never later.
   claim if succeeds {
     result == not_continued(old @open, old @labels, slice.is_bone)
   }
 
-  // The open pieces are joined and measured rightly.
+  // The open regions are joined and measured rightly.
   claim if succeeds { @follows(old self, slice) }
 
   var groups = group_touching(slice.is_bone, @grid.width, @labels)
@@ -55,13 +59,13 @@ pub fn Regions.add_slice(edit self, slice: Slice) -> List<Piece> fails Canceled 
   ended = carry_over(@open, edit next, edit groups, @labels, proof_only(old @labels))
   prove every label, whole in next {
     cells = cells_with(label, @labels, slice, @grid.width)
-    is_made_of(whole, cells + pieces_above(label, @labels, old @labels, @open))
+    is_made_of(whole, cells + regions_above(label, @labels, old @labels, @open))
   } by {
-    piece.parts_of_a_part(
+    measurements.parts_of_a_part(
       whole,
       fresh[label],
       cells_with(label, @labels, slice, @grid.width),
-      pieces_above(label, @labels, old @labels, @open),
+      regions_above(label, @labels, old @labels, @open),
     )
   }
 
@@ -69,13 +73,13 @@ pub fn Regions.add_slice(edit self, slice: Slice) -> List<Piece> fails Canceled 
   ended
 }
 
-// Returns the pieces that are still open when there are no more slices.
-pub fn Regions.finish(take self) -> List<Piece> { @open }
+// Returns the regions that are still open when there are no more slices.
+pub fn Regions.finish(take self) -> List<Region> { @open }
 
-// Groups the new slice's bone cells, and the open pieces above them, by what touches what.
+// Groups the new slice's bone cells, and the open regions above them, by what touches what.
 //
-// The cells are numbered first, and the pieces after them. A group goes by its smallest number, so
-// that's its first cell, unless it's just a piece with no bone below it.
+// The cells are numbered first, and the regions after them. A group goes by its smallest number, so
+// that's its first cell, unless it's just a region with no bone below it.
 fn group_touching(is_bone: [Bool], width: grid.Side, above: [Label?]) -> UnionFind {
   proved require above.size == is_bone.size
   claim if succeeds { groups_touching(result, is_bone.size, is_bone, width, above) }
@@ -95,13 +99,13 @@ fn group_touching(is_bone: [Bool], width: grid.Side, above: [Label?]) -> UnionFi
   groups
 }
 
-// Makes a piece of each group's cells in the new slice, and labels those cells with it.
+// Labels the new slice's cells by their group, and returns the measurements of each label's cells.
 fn label_cells(
   edit labels: [Label?],
   edit groups: UnionFind,
   slice: Slice,
   width: grid.Side,
-) -> List<Piece> {
+) -> List<Measurements> {
   proved require labels.size == slice.is_bone.size
   proved require has_bone_firsts(groups, slice.is_bone)
   claim if succeeds { total_volume(result) == slice.is_bone.count_of(true) }
@@ -114,24 +118,24 @@ fn label_cells(
   }
 
   claim if succeeds {
-    every label, piece in result { is_made_of(piece, cells_with(label, labels, slice, width)) }
+    every label, whole in result { is_made_of(whole, cells_with(label, labels, slice, width)) }
   }
 
   Slice { z, is_bone, tops } = slice
-  var pieces = List<Piece>()
+  var measured = List<Measurements>()
   for cell in 0..is_bone.size {
-    invariant total_volume(pieces) == is_bone[..cell].count_of(true)
+    invariant total_volume(measured) == is_bone[..cell].count_of(true)
     invariant same_groups(groups, old groups)
     invariant labels_groups(labels[..cell], old groups, is_bone)
     invariant every done in 0..cell {
-      if labels[done] is some(label) { label < pieces.size }
+      if labels[done] is some(label) { label < measured.size }
     }
 
-    invariant every label, piece in pieces {
-      is_made_of(piece, cells_with(label, labels[..cell], slice, width))
+    invariant every label, whole in measured {
+      is_made_of(whole, cells_with(label, labels[..cell], slice, width))
     }
 
-    invariant every label in pieces.size..1 << 48 {
+    invariant every label in measured.size..1 << 48 {
       cells_with(label, labels[..cell], slice, width) == []
     }
 
@@ -142,33 +146,37 @@ fn label_cells(
       continue
     }
 
-    part = Piece.of_cell(u32(cell % width), u32(cell / width), z, depth: z - tops[cell])
+    part = Measurements.of_cell(u32(cell % width), u32(cell / width), z, depth: z - tops[cell])
     first = groups.find(cell)
     if first == cell {
-      labels[cell] = Label(pieces.size)
-      proof piece.made_of_itself(part)
-      pieces.push(part)
+      labels[cell] = Label(measured.size)
+      proof measurements.made_of_itself(part)
+      measured.push(part)
     } else {
       label = labels[first] else panic("a group's first cell is bone")
       labels[cell] = label
-      proof piece.joining_adds_a_part(pieces[label], cells_with(label, done, slice, width), part)
-      pieces[label] = pieces[label].joined(part)
+      proof measurements.joining_adds_a_part(
+        measured[label],
+        cells_with(label, done, slice, width),
+        part,
+      )
+      measured[label] = measured[label].joined(part)
     }
 
     prove labels[..cell + 1][..cell] == done
   }
 
-  pieces
+  measured
 }
 
-// Joins each of the `earlier` pieces to the one that continues it, and returns those that are left.
+// Joins each of the `earlier` regions to the one that continues it, and returns those that end.
 fn carry_over(
-  earlier: [Piece],
-  edit next: [Piece],
+  earlier: [Region],
+  edit next: [Region],
   edit groups: UnionFind,
   labels: [Label?],
   above: ProofOnly<List<Label?>>,
-) -> List<Piece> {
+) -> List<Region> {
   proved require every upper in 0..earlier.size {
     first = groups.smallest_in_set(labels.size + upper)
     every lower in 0..next.size {
@@ -178,8 +186,8 @@ fn carry_over(
   }
 
   claim if succeeds {
-    every label, piece in next {
-      is_made_of(piece, [(old next)[label]] + pieces_above(label, labels, above, earlier))
+    every label, region in next {
+      is_made_of(region, [(old next)[label]] + regions_above(label, labels, above, earlier))
     }
   }
 
@@ -194,7 +202,7 @@ fn carry_over(
         .map(label => earlier[label])
   }
 
-  var ended = List<Piece>()
+  var ended = List<Region>()
   for at, upper in earlier {
     invariant total_volume(next) + total_volume(ended)
       == total_volume(old next) + total_volume(earlier[..at])
@@ -204,7 +212,7 @@ fn carry_over(
         .filter(label => (old groups).smallest_in_set(labels.size + label) >= labels.size)
         .map(label => earlier[label])
     invariant every label, whole in next {
-      is_made_of(whole, [(old next)[label]] + pieces_above(label, labels, above, earlier[..at]))
+      is_made_of(whole, [(old next)[label]] + regions_above(label, labels, above, earlier[..at]))
     }
 
     share_core(at)
@@ -212,9 +220,9 @@ fn carry_over(
     if first < labels.size {
       label = labels[first] else panic("a group's first cell is bone")
       lower = next[label]
-      proof piece.joining_adds_a_part(
+      proof measurements.joining_adds_a_part(
         lower,
-        [(old next)[label]] + pieces_above(label, labels, above, earlier[..at]),
+        [(old next)[label]] + regions_above(label, labels, above, earlier[..at]),
         upper,
       )
       next[label] = lower.joined(upper)

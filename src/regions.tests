@@ -1,10 +1,10 @@
 import random
 import ./flood_fill { Cell }
-import ./piece { Extent }
+import ./measurements { Extent }
 
-// Returns the pieces that each slice ends, and then those that the end of the scan does.
-fn follow(grid: Grid, slices: [List<Bool>]) -> List<List<Piece>> {
-  var regions = Regions.new(grid), ended = List<List<Piece>>()
+// Returns the regions that each slice ends, and then those that the end of the scan does.
+fn follow(grid: Grid, slices: [List<Bool>]) -> List<List<Region>> {
+  var regions = Regions.new(grid), ended = List<List<Region>>()
   tops = List.filled(grid.cell_count(), u32(0))
   for z, is_bone in slices {
     ended.push(regions.add_slice(Slice { z: u32(z), is_bone, tops }))
@@ -19,18 +19,18 @@ fn volumes(pictures: [Str]) -> List<List<Int>> {
   rows = pictures[0].split('/').list()
   slices = pictures.map(picture => picture.replace("/", "").bytes.map(mark => mark == '#'))
   follow(Grid { width: rows[0].size, height: rows.size }, slices)
-    .map(pieces => pieces.map(piece => piece.volume))
+    .map(ended => ended.map(region => region.volume))
 }
 
-test "branches that meet later are one piece" {
+test "branches that meet later are one region" {
   expect volumes(["#.#", "#.#", "###", "..."]) == [[], [], [], [7], []]
 }
 
-test "a piece that forks stays open until its last branch ends" {
+test "a region that forks stays open until its last branch ends" {
   expect volumes(["###", "#.#", "..#", "...", "..."]) == [[], [], [], [6], [], []]
 }
 
-test "a chain of joins in one slice makes one piece" {
+test "a chain of joins in one slice makes one region" {
   expect volumes(["#.###.#", "###.###"]) == [[], [], [11]]
 }
 
@@ -40,7 +40,7 @@ test "cells don't touch at an edge, or around the end of a row" {
   expect volumes(["#.", ".#"]) == [[], [1], [1]]
 }
 
-test "a piece inside a shell is separate from it" {
+test "a region inside a shell is separate from it" {
   wall = "#####/#####/#####/#####/#####"
   ring = "#####/#...#/#...#/#...#/#####"
   core = "#####/#...#/#.#.#/#...#/#####"
@@ -65,9 +65,9 @@ fn expect_same_as_flood_fill(grid: Grid, slices: [List<Bool>]) {
     }
   }
 
-  var expected = List.filled(slices.size + 1, List<Piece>())
-  for cells in flood_fill.pieces_of(bone) {
-    expected[flood_fill.last_slice(cells) + 1].push(Piece {
+  var expected = List.filled(slices.size + 1, List<Region>())
+  for cells in flood_fill.regions_of(bone) {
+    expected[flood_fill.last_slice(cells) + 1].push(Region {
       volume: cells.size,
       x: extent_of(cells.map(cell => cell.x)),
       y: extent_of(cells.map(cell => cell.y)),
@@ -94,7 +94,7 @@ test "every block of twelve cells agrees with a flood fill" {
 test "random blocks agree with a flood fill" (seed: u32) {
   var rng = random.new(seed)
   grid = Grid { width: 1 + rng.below(10), height: 1 + rng.below(10) }
-  percent = 10 + rng.below(60)  // Pieces are most tangled when about a third of the block is bone.
+  percent = 10 + rng.below(60)  // Regions are most tangled when about a third of the block is bone.
   slices = List.filled_by(rng.below(12), _ => {
     List.filled_by(grid.cell_count(), _ => rng.below(100) < percent)
   })

@@ -10,27 +10,27 @@ pub spec fn Regions.follows(self, before: Regions, slice: Slice) -> Bool {
       and (if label is some(number) { number < @open.size } else { true })
   }
 
-  // What touches is joined, and no piece reaches across a gap.
+  // What touches is joined, and no region reaches across a gap.
   is_joined = joins_what_touches(@labels, before.labels, @grid.width)
     and every selection: Selection {
       if selection.is_separate(before.labels, slice.is_bone, @grid.width) {
-        selection.splits_no_piece(@labels)
+        selection.splits_no_region(@labels)
       }
     }
 
-  // An open piece has just the measurements of its new cells and the pieces that they continue.
-  is_measured = every label, piece in @open {
+  // An open region has just the measurements of its new cells and the regions that they continue.
+  is_measured = every label, region in @open {
     cells = cells_with(label, @labels, slice, @grid.width)
-    is_made_of(piece, cells + pieces_above(label, @labels, before.labels, before.open))
+    is_made_of(region, cells + regions_above(label, @labels, before.labels, before.open))
   }
 
   @grid == before.grid and is_labeled and is_joined and is_measured
 }
 
-// ## When a piece ends
+// ## When a region ends
 
-// The `earlier` pieces that have no bone right below any of their cells.
-pub spec fn not_continued(earlier: [Piece], above: [Label?], is_bone: [Bool]) -> [Piece] {
+// The `earlier` regions that have no bone right below any of their cells.
+pub spec fn not_continued(earlier: [Region], above: [Label?], is_bone: [Bool]) -> [Region] {
   range_list(0, earlier.size)
     .filter(label => not is_continued(label, above, is_bone))
     .map(label => earlier[label])
@@ -46,7 +46,7 @@ pub spec fn is_label(found: Label?, label: Int) -> Bool {
 
 // ## What is joined
 
-// Bone cells are in one piece if they're neighbors, or lie below the same piece.
+// Bone cells are in one region if they're neighbors, or lie below the same region.
 pub spec fn joins_what_touches(labels: [Label?], above: [Label?], width: grid.Side) -> Bool {
   above.size == labels.size and every a in 0..labels.size {
     every b in 0..a {
@@ -56,7 +56,7 @@ pub spec fn joins_what_touches(labels: [Label?], above: [Label?], width: grid.Si
   }
 }
 
-// Some of the new slice's cells, and some of the pieces above it.
+// Some of the new slice's cells, and some of the regions above it.
 pub spec data Selection { cells: SpecSet<Int>, labels: SpecSet<Int> }
 
 // No bone that's selected touches any that isn't.
@@ -83,8 +83,8 @@ pub spec fn Selection.is_separate(
   }
 }
 
-// No piece has one cell that's selected and another that isn't.
-pub spec fn Selection.splits_no_piece(self, labels: [Label?]) -> Bool {
+// No region has one cell that's selected and another that isn't.
+pub spec fn Selection.splits_no_region(self, labels: [Label?]) -> Bool {
   every a in 0..labels.size {
     every b in 0..a {
       if labels[a] is not none and labels[a] == labels[b] { @cells.has(a) == @cells.has(b) }
@@ -92,10 +92,15 @@ pub spec fn Selection.splits_no_piece(self, labels: [Label?]) -> Bool {
   }
 }
 
-// ## What a piece is made of
+// ## What a region is made of
 
 // The measurements of each cell that has this label.
-pub spec fn cells_with(label: Int, labels: [Label?], slice: Slice, width: grid.Side) -> [Piece] {
+pub spec fn cells_with(
+  label: Int,
+  labels: [Label?],
+  slice: Slice,
+  width: grid.Side,
+) -> [Measurements] {
   if labels.is_empty() { return [] }
   last = labels.size - 1
   before = cells_with(label, labels[..last], slice, width)
@@ -103,21 +108,26 @@ pub spec fn cells_with(label: Int, labels: [Label?], slice: Slice, width: grid.S
 }
 
 // A spec needs a value for every input. Where this one takes a default, the code panics.
-pub spec fn Slice.measure(self, cell: Int, width: grid.Side) -> Piece {
+pub spec fn Slice.measure(self, cell: Int, width: grid.Side) -> Measurements {
   depth = @z - Int(@tops.get(cell) else 0)
-  Piece.of_cell(u32.of(cell % width) else 0, u32.of(cell / width) else 0, @z, u32.of(depth) else 0)
+  Measurements.of_cell(
+    u32.of(cell % width) else 0,
+    u32.of(cell / width) else 0,
+    @z,
+    u32.of(depth) else 0,
+  )
 }
 
-// The `earlier` pieces that run on into a cell with this label.
-pub spec fn pieces_above(
+// The `earlier` regions that run on into a cell with this label.
+pub spec fn regions_above(
   label: Int,
   labels: [Label?],
   above: [Label?],
-  earlier: [Piece],
-) -> [Piece] {
+  earlier: [Region],
+) -> [Region] {
   if earlier.is_empty() { return [] }
   last = earlier.size - 1
-  before = pieces_above(label, labels, above, earlier[..last])
+  before = regions_above(label, labels, above, earlier[..last])
   if runs_into(last, label, above, labels) { before + [earlier[last]] } else { before }
 }
 

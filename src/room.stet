@@ -5,7 +5,7 @@ import server/slots
 import ./scan { Settings }
 import ./skyline
 
-// The worst slices are checkerboards, where every other cell is a piece. A piece takes 64 bytes,
+// The worst slices are checkerboards, where every other cell is a region. A region takes 64 bytes,
 // and there are three lists of them (open, next and ended), each with up to twice the room that it
 // uses. That's 192 bytes a cell, and the grids of labels, densities and so on take under 32 more.
 const max_bytes_per_cell = 224

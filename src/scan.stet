@@ -2,18 +2,21 @@
 import ./block { Division, Step, cells_of }
 import ./dig_map { DigMap, MapSettings, Surface }
 import ./grid { Grid }
-import ./piece { Piece, total_volume }
-import ./regions { Canceled, Regions, Slice }
+import ./measurements { total_volume }
+import ./regions { Canceled, Region, Regions, Slice }
 import ./skyline { Skyline }
 import ./surface
 
-// With this many of the largest slices, the sum of a piece's coordinates still fits in an Int.
+// With this many of the largest slices, the sum of a region's coordinates still fits in an Int.
 pub const max_slices = 500_000
 
 pub const default_min_volume = 8
 
 // A map has to remember a region's cells until it has this many, or ends.
 pub const max_min_volume_with_map = 100
+
+// A piece is a region that has ended with at least `min_volume` cells. A smaller one is a speck.
+pub type Piece = Region
 
 pub type Density = u16
 
@@ -23,7 +26,7 @@ pub data DensityRange { low: Density, high: Density } where low <= high
 pub data Settings {
   grid: Grid,
   bone: DensityRange,
-  min_volume: Int = default_min_volume,  // Anything with fewer cells is a speck.
+  min_volume: Int = default_min_volume,  // A region that ends with fewer cells is a speck.
   max_air: Density? = none,  // With none, the block's surface is the top of the first slice.
   map: MapSettings? = none,
 } where if max_air is some(air) { air < bone.low } else { true }
@@ -68,7 +71,7 @@ pub type Scan {
 pub data TooManySlices {}
 
 // `pieces` are just the regions that are large enough, and the totals count them and the rest.
-pub spec fn sorts_out(ended: [Piece], min_volume: Int, pieces: [Piece], totals: Totals) -> Bool {
+pub spec fn sorts_out(ended: [Region], min_volume: Int, pieces: [Piece], totals: Totals) -> Bool {
   specks = ended.filter(region => region.volume < min_volume)
   pieces == ended.filter(region => region.volume >= min_volume)
     and totals.pieces.regions == pieces.size
@@ -215,7 +218,7 @@ pub fn Scan.finish(take self) -> (List<Piece>, Totals, DigMap?) fails Canceled {
 }
 
 // Counts each region as a piece or a speck, and returns the pieces.
-fn discard_specks(take ended: List<Piece>, min_volume: Int, edit totals: Totals) -> List<Piece> {
+fn discard_specks(take ended: List<Region>, min_volume: Int, edit totals: Totals) -> List<Piece> {
   claim result == (old ended).filter(region => region.volume >= min_volume)
   claim counts_report(old totals, result, totals)
   claim totals.specks.regions

@@ -65,7 +65,7 @@ test "random blocks agree with a flood fill" (seed: u32) {
   }
 
   var expected = List<Mark?>.filled(grid.cell_count(), none)
-  for at, cells in flood_fill.pieces_of(bone).filter(region => region.size >= min_volume) {
+  for at, cells in flood_fill.regions_of(bone).filter(region => region.size >= min_volume) {
     for cell in cells {
       edit mark = expected[cell.y * grid.width + cell.x]
       if cell.z < (mark?.level else slices.size) { mark = Mark { level: cell.z, id: at + 1 } }

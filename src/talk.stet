@@ -6,11 +6,10 @@ import ./delivery
 import ./dig_map { DigMap }
 import ./grid { Grid }
 import ./millimetres { CellSize }
-import ./piece { Piece }
 import ./protocol { Command, Format, Refusal }
 import ./regions { Canceled }
 import ./room
-import ./scan { Density, Scan, Settings, TooManySlices, Totals, max_slices }
+import ./scan { Density, Piece, Scan, Settings, TooManySlices, Totals, max_slices }
 
 pub const options: listener.Options = listener.Options {
   // Unlike `shutdown_timeout`, this leaves a canceled connection time to free a large scan.
@@ -77,9 +76,9 @@ fn serve_scans(edit connection: Connection) {
   }
 }
 
-// If the scan is broken off, its open pieces are dropped, since they might have gone on growing.
+// If the scan is broken off, its open regions are dropped, since they might have gone on growing.
 fn run_scan(edit connection: Connection, settings: Settings, format: Format, cell_size: CellSize?) {
-  // Only the client's `end` reports the pieces that are still open.
+  // Only the client's `end` ends the regions that are still open.
   claim before Scan.finish(_) { last read_command returned :end }
 
   // What the scan returns is sent once, and nothing else is.

@@ -71,7 +71,7 @@ def memory_does_not_grow_with_the_slices():
     # There are 39 million specks.
     settings = "width=256 height=256 bone=1..1 format=u8 max_air=none map=256"
     assert map_of(scan(settings, checkerboards(256) * 600)) == [["-"]]
-    # One piece stays open, and comes back to each column 600 times.
+    # One region stays open, and comes back to each column 600 times.
     assert map_of(scan(settings, [b"\1" + bytes(65_535), b"\1" * 65_536] * 600)) == [["0:1"]]
     # Two million pieces end.
     lines = scan("width=8 height=1 bone=1..1 min_volume=1 format=u8 max_air=none map=4", [b"\1\0" * 4, b"\0\1" * 4] * 250_000)

@@ -58,7 +58,7 @@ def slice_that_is_too_short():
 
 
 def input_that_stops_at_any_byte():
-    # A piece is open after each slice. Half of the last "55" would pass for rock, and end one.
+    # A region is open after each slice. Half of the last "55" would pass for rock, and end one.
     rows = [[55, 0, 55], [0, 0, 55], [55, 0, 55]]
     replies = [
         ["ok z=0 open=2"],

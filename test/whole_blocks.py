@@ -20,7 +20,7 @@ class Block:
         self.width, self.height, self.format = width, height, format
         self.side, self.margin = side, margin
         air, bone = (0, self.air), (self.low, self.high)
-        # Pieces are most tangled when about a third of the block is bone.
+        # Regions are most tangled when about a third of the block is bone.
         kinds = [bone, bone, air, (self.air + 1, self.low - 1), (self.high + 1, densest), (densest, densest)]
         tops = [rng.randint(0, relief) for _ in range(width * height)]
 

@@ -239,7 +239,7 @@ proof fn cut_splits_no_new_label(
   }
 
   prove selection.is_separate(step.before.labels, step.slice.is_bone, step.after.grid.width)
-  prove selection.splits_no_piece(step.after.labels)
+  prove selection.splits_no_region(step.after.labels)
 }
 
 // Two cells that the next division puts in one region are on the same side.
@@ -305,7 +305,7 @@ spec fn Step.moves(self, division: Division) -> [Int] {
   range_list(0, division.regions().size).map(owner => @moved(owner, division.ended.size))
 }
 
-proof fn only_part(owner: Int, owners: [Int], parts: [Piece], only: Int) {
+proof fn only_part(owner: Int, owners: [Int], parts: [Measurements], only: Int) {
   require parts.size <= owners.size,
     every at in 0..parts.size { (owners[at] == owner) == (at == only) }
   claim parts_of(owner, owners, parts) == if 0 <= only < parts.size { [parts[only]] } else { [] }
@@ -315,8 +315,8 @@ proof fn parts_above(
   lower: Int,
   owner: Int,
   moves: [Int],
-  ended: [Piece],
-  open: [Piece],
+  ended: [Region],
+  open: [Region],
   step: Step,
 ) {
   require ended.size + open.size <= moves.size, every at in 0..ended.size { moves[at] != owner }
@@ -327,7 +327,7 @@ proof fn parts_above(
 
   decreases open.size
   claim parts_of(owner, moves, ended + open)
-    == regions.pieces_above(lower, step.after.labels, step.before.labels, open)
+    == regions.regions_above(lower, step.after.labels, step.before.labels, open)
 
   if open.is_empty() {
     only_part(owner, moves, ended, -1)
@@ -337,7 +337,7 @@ proof fn parts_above(
 }
 
 // The new cells that belong to a region of the next division.
-spec fn Step.cells_in(self, owner: Int, ended_count: Int) -> [Piece] {
+spec fn Step.cells_in(self, owner: Int, ended_count: Int) -> [Measurements] {
   regions.cells_with(owner - ended_count, @after.labels, @slice, @after.grid.width)
 }
 
@@ -369,7 +369,7 @@ proof fn made_of_what_moves(division: Division, step: Step, owner: Int) {
     prove next.regions()[owner] == division.regions()[source]
     only_part(owner, moves, division.regions(), source)
     no_cells_with(owner - next.ended.size, step.after.labels, step.slice, step.after.grid.width)
-    piece.made_of_itself(next.regions()[owner])
+    measurements.made_of_itself(next.regions()[owner])
   } else {
     lower = owner - next.ended.size
     prove every upper in 0..division.open.size {
@@ -388,19 +388,20 @@ proof fn parts_after_moving(
   moves: [Int],
   owners: [Int],
   next_owners: [Int],
-  parts: [Piece],
+  parts: [Measurements],
 ) {
   require owner >= 0, parts.size <= owners.size, parts.size <= next_owners.size
   require every at in 0..parts.size { next_owners[at] == (moves.get(owners[at]) else no_region) }
-  claim parts_of(owner, next_owners, parts) == piece.parts_within(owner, moves, owners, parts)
+  claim parts_of(owner, next_owners, parts)
+    == measurements.parts_within(owner, moves, owners, parts)
 }
 
 proof fn parts_in_the_slice(
   owner: Int,
   label: Int,
   owners: [Int],
-  earlier: [Piece],
-  fresh: [Piece],
+  earlier: [Measurements],
+  fresh: [Measurements],
   labels: [Label?],
   step: Step,
 ) {
@@ -444,10 +445,18 @@ proof fn still_measures_a_region(
   earlier = measures(cells)
   prove division.owns_just_the_bone(cells) and division.measures_its_cells(cells)
   made_of_what_moves(division, step, owner)
-  piece.parts_of_groups(whole, owner, added, moves, division.regions(), division.owners, earlier)
+  measurements.parts_of_groups(
+    whole,
+    owner,
+    added,
+    moves,
+    division.regions(),
+    division.owners,
+    earlier,
+  )
   parts_after_moving(owner, moves, division.owners, next.owners, earlier)
   kept = parts_of(owner, next.owners, earlier)
-  piece.order_is_ignored(whole, added + kept, kept + added)
+  measurements.order_is_ignored(whole, added + kept, kept + added)
   prove measures(cells + fresh) == earlier + measures(fresh)
   parts_in_the_slice(
     owner,
@@ -523,10 +532,10 @@ proof fn new_cells_are_level(label: Int, labels: [Label?], slice: Slice, width: 
   }
 }
 
-proof fn pieces_above_run_in(label: Int, labels: [Label?], above: [Label?], earlier: [Piece]) {
-  spec pieces = regions.pieces_above(label, labels, above, earlier)
-  claim every piece in pieces { earlier.has(piece) }
-  claim pieces.is_empty() or any found in labels { is_label(found, label) }
+proof fn regions_above_run_in(label: Int, labels: [Label?], above: [Label?], earlier: [Region]) {
+  spec continued = regions.regions_above(label, labels, above, earlier)
+  claim every region in continued { earlier.has(region) }
+  claim continued.is_empty() or any found in labels { is_label(found, label) }
 }
 
 pub proof fn open_regions_reach_the_slice(step: Step) {
@@ -536,11 +545,11 @@ pub proof fn open_regions_reach_the_slice(step: Step) {
 
   prove every label, region in step.after.open { region.z.high == step.slice.z } by {
     new_cells_are_level(label, step.after.labels, step.slice, step.after.grid.width)
-    pieces_above_run_in(label, step.after.labels, step.before.labels, step.before.open)
-    piece.reaches_as_far_as_its_parts(
+    regions_above_run_in(label, step.after.labels, step.before.labels, step.before.open)
+    measurements.reaches_as_far_as_its_parts(
       region,
       regions.cells_with(label, step.after.labels, step.slice, step.after.grid.width),
-      regions.pieces_above(label, step.after.labels, step.before.labels, step.before.open),
+      regions.regions_above(label, step.after.labels, step.before.labels, step.before.open),
       step.slice.z,
     )
   }

@@ -12,8 +12,8 @@ spec fn groups_touching(
   0 <= done <= is_bone.size == above.size
     and has_bone_firsts(groups, is_bone)
     and joins_neighbors(groups, done, is_bone, width)
-    and joins_pieces_above(groups, done, is_bone, above)
-    and leaves_ended_pieces_alone(groups, is_bone, above)
+    and joins_regions_above(groups, done, is_bone, above)
+    and leaves_ended_regions_alone(groups, is_bone, above)
     and every selection: Selection {
       if selection.is_separate(above, is_bone, width) {
         selection.splits_no_group(groups, is_bone.size)
@@ -40,7 +40,12 @@ spec fn joins_neighbors(groups: UnionFind, done: Int, is_bone: [Bool], width: gr
   }
 }
 
-spec fn joins_pieces_above(groups: UnionFind, done: Int, is_bone: [Bool], above: [Label?]) -> Bool {
+spec fn joins_regions_above(
+  groups: UnionFind,
+  done: Int,
+  is_bone: [Bool],
+  above: [Label?],
+) -> Bool {
   done <= is_bone.size == above.size and every cell in 0..done {
     if is_bone[cell] and above[cell] is some(label) {
       are_grouped(groups, cell, is_bone.size + label)
@@ -48,7 +53,7 @@ spec fn joins_pieces_above(groups: UnionFind, done: Int, is_bone: [Bool], above:
   }
 }
 
-spec fn leaves_ended_pieces_alone(groups: UnionFind, is_bone: [Bool], above: [Label?]) -> Bool {
+spec fn leaves_ended_regions_alone(groups: UnionFind, is_bone: [Bool], above: [Label?]) -> Bool {
   every label in 0..1 << 48 {
     groups.smallest_in_set(is_bone.size + label) == is_bone.size + label
       or is_continued(label, above, is_bone)

@@ -1,19 +1,19 @@
 // The measurements of some bone cells. They take the same room however many cells there are, and
 // two sets of them can be joined without the cells, so old slices needn't be kept.
-part proofs/piece
+part proofs/measurements
 
 // The cells' lowest and highest coordinate on one axis, and the sum of all their coordinates.
 pub data Extent { low: u32, high: u32, sum: Int }
 
 // `depth` is how far the shallowest cell lies below the block's surface.
-pub data Piece { volume: Int, x: Extent, y: Extent, z: Extent, depth: u32 }
+pub data Measurements { volume: Int, x: Extent, y: Extent, z: Extent, depth: u32 }
 
 pub type Coordinate = Decimal(2)
 
-pub spec fn total_volume(pieces: [Piece]) -> Int { pieces.sum(piece => piece.volume) }
+pub spec fn total_volume(parts: [Measurements]) -> Int { parts.sum(part => part.volume) }
 
 // `whole` has just the measurements that `parts` have together.
-pub spec fn is_made_of(whole: Piece, parts: [Piece]) -> Bool {
+pub spec fn is_made_of(whole: Measurements, parts: [Measurements]) -> Bool {
   opaque
   whole.volume == total_volume(parts)
     and spans(whole.x, parts.map(part => part.x))
@@ -24,7 +24,7 @@ pub spec fn is_made_of(whole: Piece, parts: [Piece]) -> Bool {
 }
 
 // The `parts` that belong to `owner`, given a list of each one's owner.
-pub spec fn parts_of(owner: Int, owners: [Int], parts: [Piece]) -> [Piece] {
+pub spec fn parts_of(owner: Int, owners: [Int], parts: [Measurements]) -> [Measurements] {
   if parts.is_empty() { return [] }
   last = parts.size - 1
   before = parts_of(owner, owners, parts[..last])
@@ -45,18 +45,24 @@ fn Extent.joined(self, other: Extent) -> Extent {
   Extent { low: min(@low, other.low), high: max(@high, other.high), sum: @sum + other.sum }
 }
 
-pub fn Piece.of_cell(x: u32, y: u32, z: u32, depth: u32) -> Piece {
+pub fn Measurements.of_cell(x: u32, y: u32, z: u32, depth: u32) -> Measurements {
   claim result.volume == 1 and result.depth == depth
   claim result.x.low == result.x.high == result.x.sum == x
   claim result.y.low == result.y.high == result.y.sum == y
   claim result.z.low == result.z.high == result.z.sum == z
 
-  Piece { volume: 1, x: Extent.of_cell(x), y: Extent.of_cell(y), z: Extent.of_cell(z), depth }
+  Measurements {
+    volume: 1,
+    x: Extent.of_cell(x),
+    y: Extent.of_cell(y),
+    z: Extent.of_cell(z),
+    depth,
+  }
 }
 
 // The two must have no cell in common.
-pub fn Piece.joined(self, other: Piece) -> Piece {
-  Piece {
+pub fn Measurements.joined(self, other: Measurements) -> Measurements {
+  Measurements {
     volume: @volume + other.volume,
     x: @x.joined(other.x),
     y: @y.joined(other.y),
@@ -65,8 +71,8 @@ pub fn Piece.joined(self, other: Piece) -> Piece {
   }
 }
 
-// The mean position of the cells. In a curved piece, it may lie outside the bone.
-pub fn Piece.center(self) -> [Coordinate; 3] {
+// The mean position of the cells. It may lie outside the bone, if that's curved.
+pub fn Measurements.center(self) -> [Coordinate; 3] {
   claim is_mean(result[0], @x.sum, @volume)
   claim is_mean(result[1], @y.sum, @volume)
   claim is_mean(result[2], @z.sum, @volume)
@@ -84,5 +90,5 @@ fn mean(sum: Int, count: Int) -> Coordinate {
   claim if count > 0 { (200 * sum - 2 * result.units * count).abs() <= count }
   claim is_mean(result, sum, count)
 
-  Coordinate.from_ratio(sum, count, :half_up) else panic("a piece has at least one cell")
+  Coordinate.from_ratio(sum, count, :half_up) else panic("there's at least one cell")
 }

@@ -1,14 +1,19 @@
-// Lemmas for showing that a piece is made of its cells.
-part of piece
+// Lemmas for showing that some measurements are those of their parts.
+part of measurements
 
-pub proof fn made_of_itself(piece: Piece) { claim is_made_of(piece, [piece]) }
+pub proof fn made_of_itself(whole: Measurements) { claim is_made_of(whole, [whole]) }
 
-pub proof fn joining_adds_a_part(whole: Piece, parts: [Piece], part: Piece) {
+pub proof fn joining_adds_a_part(whole: Measurements, parts: [Measurements], part: Measurements) {
   require is_made_of(whole, parts)
   claim if whole.joined(part) returns joined { is_made_of(joined, parts + [part]) }
 }
 
-pub proof fn parts_of_a_part(whole: Piece, part: Piece, inner: [Piece], others: [Piece]) {
+pub proof fn parts_of_a_part(
+  whole: Measurements,
+  part: Measurements,
+  inner: [Measurements],
+  others: [Measurements],
+) {
   require is_made_of(part, inner), is_made_of(whole, [part] + others)
   claim is_made_of(whole, inner + others)
 
@@ -22,13 +27,23 @@ proof fn spans_of_a_span(whole: Extent, part: Extent, inner: [Extent], others: [
   claim spans(whole, inner + others)
 }
 
-pub proof fn reaches_as_far_as_its_parts(whole: Piece, level: [Piece], higher: [Piece], z: Int) {
+pub proof fn reaches_as_far_as_its_parts(
+  whole: Measurements,
+  level: [Measurements],
+  higher: [Measurements],
+  z: Int,
+) {
   require is_made_of(whole, level + higher), higher.is_empty() or not level.is_empty()
   require every part in level { part.z.high == z }, every part in higher { part.z.high <= z }
   claim whole.z.high == z
 }
 
-pub proof fn no_part_is_shallower(whole: Piece, owners: [Int], parts: [Piece], at: Int) {
+pub proof fn no_part_is_shallower(
+  whole: Measurements,
+  owners: [Int],
+  parts: [Measurements],
+  at: Int,
+) {
   require 0 <= at < parts.size <= owners.size,
     is_made_of(whole, parts_of(owners[at], owners, parts))
   claim whole.depth <= parts[at].depth
@@ -36,12 +51,12 @@ pub proof fn no_part_is_shallower(whole: Piece, owners: [Int], parts: [Piece], a
   owner_has_its_part(owners, parts, at)
 }
 
-proof fn owner_has_its_part(owners: [Int], parts: [Piece], at: Int) {
+proof fn owner_has_its_part(owners: [Int], parts: [Measurements], at: Int) {
   require 0 <= at < parts.size <= owners.size
   claim parts_of(owners[at], owners, parts).has(parts[at])
 }
 
-pub proof fn order_is_ignored(whole: Piece, a: [Piece], b: [Piece]) {
+pub proof fn order_is_ignored(whole: Measurements, a: [Measurements], b: [Measurements]) {
   require is_made_of(whole, a), is_permutation(a, b)
   claim is_made_of(whole, b)
 
@@ -50,7 +65,12 @@ pub proof fn order_is_ignored(whole: Piece, a: [Piece], b: [Piece]) {
   spans_in_any_order(whole.z, a, b, part => part.z)
 }
 
-proof fn spans_in_any_order(whole: Extent, a: [Piece], b: [Piece], axis: fn(Piece) -> Extent) {
+proof fn spans_in_any_order(
+  whole: Extent,
+  a: [Measurements],
+  b: [Measurements],
+  axis: fn(Measurements) -> Extent,
+) {
   require spans(whole, a.map(axis)), is_permutation(a, b)
   claim spans(whole, b.map(axis))
 }
@@ -62,8 +82,8 @@ pub spec fn parts_within(
   owner: Int,
   group_owners: [Int],
   owners: [Int],
-  parts: [Piece],
-) -> [Piece] {
+  parts: [Measurements],
+) -> [Measurements] {
   if parts.is_empty() { return [] }
   last = parts.size - 1
   before = parts_within(owner, group_owners, owners, parts[..last])
@@ -77,7 +97,7 @@ proof fn one_more_group(
   group_owners: [Int],
   count: Int,
   owners: [Int],
-  parts: [Piece],
+  parts: [Measurements],
 ) {
   require 0 <= count < group_owners.size
 
@@ -94,19 +114,19 @@ proof fn one_more_group(
   }
 }
 
-proof fn no_groups(owner: Int, owners: [Int], parts: [Piece]) {
+proof fn no_groups(owner: Int, owners: [Int], parts: [Measurements]) {
   claim parts_within(owner, [], owners, parts) == []
 }
 
 // A whole that's made of some groups is made of their parts.
 pub proof fn parts_of_groups(
-  whole: Piece,
+  whole: Measurements,
   owner: Int,
-  others: [Piece],
+  others: [Measurements],
   group_owners: [Int],
-  groups: [Piece],
+  groups: [Measurements],
   owners: [Int],
-  parts: [Piece],
+  parts: [Measurements],
 ) {
   require groups.size <= group_owners.size
   require every at, group in groups { is_made_of(group, parts_of(at, owners, parts)) }
