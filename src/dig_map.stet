@@ -1,10 +1,9 @@
 // Draws the map of how much rock can be taken off each square of a block.
 part dig_map_spec, proofs/dig_map
 
-import tasks
 import ./grid { Grid, Side }
-import ./regions { Canceled }
 import ./skyline { Mark, PieceId, higher }
+import ./turns { Canceled, share_core }
 
 pub const max_margin = 100
 
@@ -61,7 +60,7 @@ fn spread_along_y(
 
   var strips = List<List<Mark?>>()
   for x in 0..grid.width {
-    if not tasks.yield_now() { fail Canceled {} }
+    share_core()
     line = List.filled_by(grid.height, y => marks[y * grid.width + x])
     proof marks_make_a_strip(site, marks, line, x)
     strip = spread(line, margin)
@@ -101,7 +100,7 @@ fn draw_row(
   for y in first..end {
     invariant site.has_squares(squares, row, Column { x: 0, y })
 
-    if not tasks.yield_now() { fail Canceled {} }
+    share_core()
     line = strips.map(strip => strip[y])
     prove every x, mark in line { site.has_highest(mark, Column { x, y }, 0, margin) } by {
       prove site.has_strip(strips[x], x, margin)

@@ -1,3 +1,5 @@
+import tasks
+
 test "a mark spreads just as far as the margin, wherever it is in its line" {
   size = each(1, 2, 7, 210)
   mark = Mark { level: 5, id: 1 }

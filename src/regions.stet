@@ -5,9 +5,9 @@
 part regions_spec, proofs/regions
 
 import graph { UnionFind }
-import tasks
 import ./grid { Grid, are_neighbors }
 import ./measurements { Measurements, is_made_of, total_volume }
+import ./turns { Canceled, share_core_now_and_then }
 
 // A region is bone cells that are connected, as far as the slices so far show. It's open while it
 // reaches the latest slice, and ends at the first slice that doesn't continue it.
@@ -26,9 +26,6 @@ pub type Regions {
   pub readonly open: List<Region> = [],
 }
   claim @labels.size == @grid.cell_count()
-
-// The task was canceled partway through a slice.
-pub data Canceled {}
 
 pub fn Regions.new(grid: Grid) -> Regions {
   Regions { grid, labels: List<Label?>.filled(grid.cell_count(), none) }
@@ -89,7 +86,7 @@ fn group_touching(is_bone: [Bool], width: grid.Side, above: [Label?]) -> UnionFi
   for cell in 0..is_bone.size {
     invariant groups_touching(groups, cell, is_bone, width, above)
 
-    share_core(cell)
+    share_core_now_and_then(cell)
     if not is_bone[cell] { continue }
     if cell % width > 0 and is_bone[cell - 1] { _ = groups.union(cell, cell - 1) }
     if cell >= width and is_bone[cell - width] { _ = groups.union(cell, cell - width) }
@@ -139,7 +136,7 @@ fn label_cells(
       cells_with(label, labels[..cell], slice, width) == []
     }
 
-    share_core(cell)
+    share_core_now_and_then(cell)
     spec done = labels[..cell]
     if not is_bone[cell] {
       labels[cell] = none
@@ -215,7 +212,7 @@ fn carry_over(
       is_made_of(whole, [(old next)[label]] + regions_above(label, labels, above, earlier[..at]))
     }
 
-    share_core(at)
+    share_core_now_and_then(at)
     first = groups.find(labels.size + at)
     if first < labels.size {
       label = labels[first] else panic("a group's first cell is bone")
@@ -232,10 +229,4 @@ fn carry_over(
   }
 
   ended
-}
-
-// A large slice can take a second, so now and then the core's other connections get a turn, and
-// a shutdown gets a chance to stop it.
-pub fn share_core(step: Size) {
-  if (step + 1) % 16_384 == 0 and not tasks.yield_now() { fail Canceled {} }
 }

@@ -3,9 +3,10 @@ import ./block { Division, Step, cells_of }
 import ./dig_map { DigMap, MapSettings, Surface }
 import ./grid { Grid }
 import ./measurements { total_volume }
-import ./regions { Canceled, Region, Regions, Slice }
+import ./regions { Region, Regions, Slice }
 import ./skyline { Skyline }
 import ./surface
+import ./turns { Canceled }
 
 // With this many of the largest slices, the sum of a region's coordinates still fits in an Int.
 pub const max_slices = 500_000

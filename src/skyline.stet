@@ -3,7 +3,8 @@
 // When a cell arrives, nobody knows yet whether its region will be a piece, or under what id. So
 // each cell that might be its column's highest is kept as a candidate until its region ends.
 import ./grid { Grid }
-import ./regions { Canceled, Label, Regions, share_core }
+import ./regions { Label, Regions }
+import ./turns { Canceled, share_core_now_and_then }
 
 pub type PieceId = Int where it >= 1
 
@@ -56,7 +57,7 @@ pub fn Skyline.add_slice(edit self, regions: Regions, z: u32, piece_count: Int) 
   @settle(fates_of(@is_large, @labels, regions.labels, piece_count))
   @is_large = regions.open.map(region => region.volume >= @min_volume)
   for column, found in regions.labels {
-    share_core(column)
+    share_core_now_and_then(column)
 
     // Bone right below bone is in the same region, so it's never the highest.
     if found is some(label) and @labels[column] is none and not @is_covered[column] {
@@ -67,7 +68,7 @@ pub fn Skyline.add_slice(edit self, regions: Regions, z: u32, piece_count: Int) 
   }
 
   for at, candidate in @candidates {
-    share_core(at)
+    share_core_now_and_then(at)
     if @is_large[candidate.label] { @is_covered[candidate.column] = true }
   }
 }
@@ -82,13 +83,13 @@ pub fn Skyline.finish(take self, piece_count: Int) -> List<Mark?> fails Canceled
 fn fates_of(is_large: [Bool], above: [Label?], below: [Label?], piece_count: Int) -> List<Fate> {
   var fates = List.filled(is_large.size, Fate.speck)
   for column, found in below {
-    share_core(column)
+    share_core_now_and_then(column)
     if found is some(lower) and above[column] is some(upper) { fates[upper] = :continued(lower) }
   }
 
   var id = piece_count
   for label in 0..fates.size {
-    share_core(label)
+    share_core_now_and_then(label)
     if is_large[label] and fates[label] is :speck {
       id += 1
       fates[label] = :piece(id)
@@ -102,7 +103,7 @@ fn fates_of(is_large: [Bool], above: [Label?], below: [Label?], piece_count: Int
 fn Skyline.settle(edit self, fates: [Fate]) {
   var kept = 0
   for at in 0..@candidates.size {
-    share_core(at)
+    share_core_now_and_then(at)
     Candidate { column, z, label } = @candidates[at]
     match fates[label] {
       :continued(next) => {

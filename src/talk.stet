@@ -7,9 +7,9 @@ import ./dig_map { DigMap }
 import ./grid { Grid }
 import ./millimetres { CellSize }
 import ./protocol { Command, Format, Refusal }
-import ./regions { Canceled }
 import ./room
 import ./scan { Density, Piece, Scan, Settings, TooManySlices, Totals, max_slices }
+import ./turns { Canceled, share_core }
 
 pub const options: listener.Options = listener.Options {
   // Unlike `shutdown_timeout`, this leaves a canceled connection time to free a large scan.
@@ -31,11 +31,20 @@ pub fn handle_connection(edit connection: Connection) {
   claim never uses send_pieces except [run_scan]
   claim never uses protocol.piece_line except [send_pieces]
 
-  // A refusal closes the connection, since what follows may be the rest of a slice.
-  serve_scans(edit connection) catch Refusal(refusal) {
-    connection.send(protocol.refusal_line(refusal))
-    connection.flush()
-    delivery.finish(connection.socket)
+  serve_scans(edit connection) catch failure {
+    match failure {
+      // A refusal closes the connection, since what follows may be the rest of a slice.
+      Refusal(refusal) => {
+        connection.send(protocol.refusal_line(refusal))
+        connection.flush()
+        delivery.finish(connection.socket)
+      }
+      Canceled(_) => {
+        connection.mark_idle()  // Only whole lines have been sent, so `send_goodbye` can add one.
+        fail listener.EndReason.draining
+      }
+      listener.EndReason(reason) => fail reason
+    }
   }
 }
 
@@ -70,7 +79,7 @@ fn serve_scans(edit connection: Connection) {
     })
 
     if not has_run {
-      stop_if_canceled(edit connection)
+      share_core()
       fail busy()
     }
   }
@@ -149,7 +158,7 @@ fn run_scan(edit connection: Connection, settings: Settings, format: Format, cel
   }
 
   connection.flush()  // The last slice's reply shouldn't wait for the map.
-  (pieces, totals, map) = scan.finish() catch Canceled(_) { fail shutdown(edit connection) }
+  (pieces, totals, map) = scan.finish()
   send_pieces(edit connection, pieces, totals, cell_size)
   if map is some(drawn) { send_map(edit connection, drawn, cell_size) }
   connection.send(protocol.totals_line(totals))
@@ -163,17 +172,11 @@ fn answer_slice(
 ) {
   z = scan.totals.slices
   densities = read_slice(edit connection, scan.settings.grid, format)
-  pieces = scan.add_slice(densities) catch failure {
-    match failure {
-      TooManySlices(_) => fail Refusal {
-        problem: :too_many_slices,
-        detail: "the limit is {max_slices}",
-      }
-      Canceled(_) => fail shutdown(edit connection)
-    }
+  pieces = scan.add_slice(densities) catch TooManySlices(_) {
+    fail Refusal { problem: :too_many_slices, detail: "the limit is {max_slices}" }
   }
 
-  stop_if_canceled(edit connection)
+  share_core()
   send_pieces(edit connection, pieces, scan.totals, cell_size)
   connection.send(protocol.slice_line(z, scan.open_count()))
 }
@@ -192,25 +195,15 @@ fn send_pieces(edit connection: Connection, pieces: [Piece], totals: Totals, cel
     connection.send(protocol.piece_line(first_id + at, piece, cell_size))
 
     // There may be millions, and a send to a fast reader never waits.
-    stop_if_canceled(edit connection)
+    share_core()
   }
 }
 
 fn send_map(edit connection: Connection, map: DigMap, cell_size: CellSize?) {
   for row in 0..map.rows.size {
     connection.send(protocol.map_line(map, row, cell_size))
-    stop_if_canceled(edit connection)
+    share_core()
   }
-}
-
-// Gives the core's other connections a turn, and ends this one if a shutdown has canceled it.
-fn stop_if_canceled(edit connection: Connection) {
-  if not tasks.yield_now() { fail shutdown(edit connection) }
-}
-
-fn shutdown(edit connection: Connection) -> listener.EndReason {
-  connection.mark_idle()  // Only whole lines have been sent, so `send_goodbye` can add its own.
-  :draining
 }
 
 fn read_slice(edit connection: Connection, grid: Grid, format: Format) -> List<Density> {
