@@ -141,19 +141,30 @@ fn add_columns(
 
     top = surface.tops[y * nearest.size + x]
     prove top == site.top(Column { x, y })
-    allowance = found.map(mark => Mark { level: mark.level - margin - top, id: mark.id })
+    allowance = found.map(mark => Allowance { cells: mark.z - margin - top, id: mark.id })
     if top < surface.slice_count {
       edit square = squares[x / side]
-      square = Square { has_surface: true, least: higher(square.least, allowance) }
+      square = Square { has_surface: true, least: lesser(square.least, allowance) }
     }
   }
 }
 
-// `least` is the least allowance of the square's columns, which may be negative.
-data Square { has_surface: Bool = false, least: Mark? = none }
+// How many cells can come off a column before this piece is in the way. It's negative if the
+// piece's margin reaches above the surface.
+data Allowance { cells: Int, id: PieceId }
+
+// Of two that allow as much, it's the one with the lower id.
+fn lesser(a: Allowance?, b: Allowance?) -> Allowance? {
+  first = a else return b
+  second = b else return a
+  if (first.cells, first.id) <= (second.cells, second.id) { a } else { b }
+}
+
+// `least` is the least allowance of the square's columns.
+data Square { has_surface: Bool = false, least: Allowance? = none }
 
 fn Square.entry(self) -> Entry {
-  if @least is some(mark) { return :dig(max(mark.level, 0), mark.id) }
+  if @least is some(least) { return :dig(max(least.cells, 0), least.id) }
   if @has_surface { :clear } else { :no_surface }
 }
 

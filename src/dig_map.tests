@@ -2,7 +2,7 @@ import tasks
 
 test "a mark spreads just as far as the margin, wherever it is in its line" {
   size = each(1, 2, 7, 210)
-  mark = Mark { level: 5, id: 1 }
+  mark = Mark { z: 5, id: 1 }
   for margin in 0..=max_margin {
     for place in 0..size {
       var line = List<Mark?>.filled(size, none)
@@ -21,17 +21,17 @@ fn row_of(marks: [Mark?], tops: [u32], side: Side, margin: Margin) -> List<Entry
 }
 
 test "each column is measured from its own surface, and one of air isn't measured" {
-  expect row_of([none, Mark { level: 8, id: 1 }, none, none], [10, 2, 5, 0], side: 1, margin: 1)
+  expect row_of([none, Mark { z: 8, id: 1 }, none, none], [10, 2, 5, 0], side: 1, margin: 1)
     == [:no_surface, :dig(5, 1), :dig(2, 1), :clear]
 }
 
 test "the lowest id wins a tie, and a smaller square takes the last columns" {
-  marks: List<Mark?> = [Mark { level: 4, id: 2 }, Mark { level: 7, id: 1 }, none]
+  marks: List<Mark?> = [Mark { z: 4, id: 2 }, Mark { z: 7, id: 1 }, none]
   expect row_of(marks, [0, 3, 0], side: 2, margin: 0) == [:dig(4, 1), :clear]
 }
 
 test "the piece is chosen before a negative allowance becomes 0" {
-  expect row_of([Mark { level: 2, id: 1 }, Mark { level: 0, id: 2 }], [0, 0], side: 2, margin: 3)
+  expect row_of([Mark { z: 2, id: 1 }, Mark { z: 0, id: 2 }], [0, 0], side: 2, margin: 3)
     == [:dig(0, 2)]
 }
 

@@ -81,7 +81,7 @@ spec fn Site.has_cell(self, pair: Pair, x_reach: Int, y_reach: Int) -> Bool {
   opaque
   any other: Column {
     @mark(other) is some(mark)
-      and mark.level == pair.z
+      and mark.z == pair.z
       and mark.id == pair.id
       and (other.x - pair.column.x).abs() <= x_reach
       and (other.y - pair.column.y).abs() <= y_reach
@@ -108,10 +108,10 @@ pub proof fn digging_by_the_map_is_safe(
 
   claim map.rows.get(column.y / map.side) is some(entries)
     and entries.get(column.x / map.side) is some(:dig(depth, _))
-    and every z in site.top(column)..site.top(column) + depth { z < bone.level - margin }
+    and every z in site.top(column)..site.top(column) + depth { z < bone.z - margin }
 
   row = column.y / map.side
   at = column.x / map.side
   prove site.has_row(row, map.rows[row])
-  prove site.counts(Pair { column, z: bone.level, id: bone.id }, row, at)
+  prove site.counts(Pair { column, z: bone.z, id: bone.id }, row, at)
 }

@@ -8,14 +8,14 @@ import ./turns { Canceled, share_core_now_and_then }
 
 pub type PieceId = Int where it >= 1
 
-// How far down a piece is met, and which piece that is.
-pub data Mark { level: Int, id: PieceId }
+// The slice where a piece is met, and which piece that is.
+pub data Mark { z: Int, id: PieceId }
 
-// Of two at the same level, it's the one with the lower id.
+// Of two in the same slice, it's the one with the lower id.
 pub fn higher(a: Mark?, b: Mark?) -> Mark? {
   first = a else return b
   second = b else return a
-  if (first.level, first.id) <= (second.level, second.id) { a } else { b }
+  if (first.z, first.id) <= (second.z, second.id) { a } else { b }
 }
 
 // A cell of the open region that has this label.
@@ -110,7 +110,7 @@ fn Skyline.settle(edit self, fates: [Fate]) {
         @candidates[kept] = Candidate { column, z, label: next }
         kept += 1
       }
-      :piece(id) => @marks[column] = higher(@marks[column], Mark { level: z, id })
+      :piece(id) => @marks[column] = higher(@marks[column], Mark { z, id })
       :speck => {}
     }
   }

@@ -23,7 +23,7 @@ fn marks_of(grid: Grid, slices: [List<Bool>], min_volume: Int) -> List<Mark?> {
 fn drawn(pictures: [Str], min_volume: Int) -> Text {
   slices = pictures.map(picture => picture.bytes.map(cell => cell == '#'))
   marks_of(Grid { width: pictures[0].size, height: 1 }, slices, min_volume)
-    .map(found => if found is some(mark) { "{mark.level}:{mark.id}" } else { "-" })
+    .map(found => if found is some(mark) { "{mark.z}:{mark.id}" } else { "-" })
     .join(" ")
 }
 
@@ -68,7 +68,7 @@ test "random blocks agree with a flood fill" (seed: u32) {
   for at, cells in flood_fill.regions_of(bone).filter(region => region.size >= min_volume) {
     for cell in cells {
       edit mark = expected[cell.y * grid.width + cell.x]
-      if cell.z < (mark?.level else slices.size) { mark = Mark { level: cell.z, id: at + 1 } }
+      if cell.z < (mark?.z else slices.size) { mark = Mark { z: cell.z, id: at + 1 } }
     }
   }
 

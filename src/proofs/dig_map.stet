@@ -3,12 +3,12 @@ part of dig_map
 
 // ## Spreading along a line
 
-spec fn is_as_high(found: Mark?, level: Int, id: Int) -> Bool {
-  found is some(mark) and (mark.level < level or (mark.level == level and mark.id <= id))
+spec fn is_as_high(found: Mark?, z: Int, id: Int) -> Bool {
+  found is some(mark) and (mark.z < z or (mark.z == z and mark.id <= id))
 }
 
 spec fn outranks(a: Mark?, b: Mark?) -> Bool {
-  if b is some(mark) { is_as_high(a, mark.level, mark.id) } else { true }
+  if b is some(mark) { is_as_high(a, mark.z, mark.id) } else { true }
 }
 
 spec fn is_highest_near(found: Mark?, line: [Mark?], at: Int, reach: Int) -> Bool {
@@ -45,7 +45,7 @@ spec fn Site.has_highest(self, found: Mark?, column: Column, x_reach: Int, y_rea
     }
   })
     and if found is some(mark) {
-      @has_cell(Pair { column, z: mark.level, id: mark.id }, x_reach, y_reach)
+      @has_cell(Pair { column, z: mark.z, id: mark.id }, x_reach, y_reach)
     } else {
       true
     }
@@ -125,6 +125,10 @@ spec fn Column.is_before(self, next: Column) -> Bool {
   @y < next.y or (@y == next.y and @x < next.x)
 }
 
+spec fn allows_no_more(found: Allowance?, cells: Int, id: Int) -> Bool {
+  found is some(least) and (least.cells < cells or (least.cells == cells and least.id <= id))
+}
+
 // The square sums up just its columns that come before `next`.
 spec fn Site.has_square(self, square: Square, row: Int, at: Int, next: Column) -> Bool {
   opaque
@@ -132,12 +136,12 @@ spec fn Site.has_square(self, square: Square, row: Int, at: Int, next: Column) -
       == (any column: Column { @is_in_square(column, row, at) and column.is_before(next) })
     and (every pair: Pair {
       if @counts(pair, row, at) and pair.column.is_before(next) {
-        is_as_high(square.least, @allowance(pair), pair.id)
+        allows_no_more(square.least, @allowance(pair), pair.id)
       }
     })
-    and if square.least is some(mark) {
+    and if square.least is some(least) {
       any pair: Pair {
-        @counts(pair, row, at) and mark.level == @allowance(pair) and mark.id == pair.id
+        @counts(pair, row, at) and least.cells == @allowance(pair) and least.id == pair.id
       }
     } else {
       true
