@@ -3,6 +3,7 @@ part dig_map_spec, proofs/dig_map
 
 import ./grid { Grid, Side }
 import ./skyline { Mark, PieceId, higher }
+import ./surface { Surface }
 import ./turns { Canceled, share_core }
 
 pub const max_margin = 100
@@ -20,22 +21,12 @@ pub type Entry =
 // The rows of squares, from y=0 up.
 pub data DigMap { grid: Grid, side: Side, rows: List<List<Entry>> }
 
-// `tops` has the z of each column's surface, or `slice_count` if the column is all air.
-pub data Surface { tops: [u32], slice_count: Size }
-
 // `marks` has each column's highest cell of a piece.
 pub fn draw(take marks: List<Mark?>, surface: Surface, grid: Grid, settings: MapSettings) -> DigMap
     fails Canceled {
-  require marks.size == surface.tops.size == grid.cell_count()
+  require marks.size == surface.air_cells.size == grid.cell_count()
 
-  spec site = Site {
-    marks: old marks,
-    tops: surface.tops,
-    slice_count: surface.slice_count,
-    grid,
-    settings,
-  }
-
+  spec site = Site { marks: old marks, surface, grid, settings }
   claim if succeeds { result.is_right_for(site) }
 
   strips = spread_along_y(marks, grid, settings.margin, proof_only(site))
@@ -82,8 +73,7 @@ fn draw_row(
   settings: MapSettings,
   site: ProofOnly<Site>,
 ) -> List<Entry> {
-  proved require site.grid == grid, site.settings == settings
-  proved require site.tops == surface.tops, site.slice_count == surface.slice_count
+  proved require site.grid == grid, site.settings == settings, site.surface == surface
   proved require strips.size == grid.width, site.has_strips(strips)
   claim if succeeds { site.has_row(row, result) }
 
@@ -130,8 +120,7 @@ fn add_columns(
   site: ProofOnly<Site>,
 ) {
   spec row = y / settings.side
-  proved require site.settings == settings, y < site.grid.height
-  proved require site.tops == surface.tops, site.slice_count == surface.slice_count
+  proved require site.settings == settings, site.surface == surface, y < site.grid.height
   proved require site.has_nearest(nearest, y), site.has_squares(squares, row, Column { x: 0, y })
   claim site.has_squares(squares, row, Column { x: 0, y: y + 1 })
 
@@ -139,13 +128,11 @@ fn add_columns(
   for x, found in nearest {
     invariant site.has_squares(squares, row, Column { x, y })
 
-    top = surface.tops[y * nearest.size + x]
+    top = surface.top(y * nearest.size + x) else continue
     prove top == site.top(Column { x, y })
     allowance = found.map(mark => Allowance { cells: mark.z - margin - top, id: mark.id })
-    if top < surface.slice_count {
-      edit square = squares[x / side]
-      square = Square { has_surface: true, least: lesser(square.least, allowance) }
-    }
+    edit square = squares[x / side]
+    square = Square { has_surface: true, least: lesser(square.least, allowance) }
   }
 }
 

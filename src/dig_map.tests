@@ -14,14 +14,19 @@ test "a mark spreads just as far as the margin, wherever it is in its line" {
   }
 }
 
-// The map of a block that's one row thick and ten slices deep.
-fn row_of(marks: [Mark?], tops: [u32], side: Side, margin: Margin) -> List<Entry> {
+// The map of a block that's one row thick and ten slices deep. A column with no top is all air.
+fn row_of(marks: [Mark?], tops: [Int?], side: Side, margin: Margin) -> List<Entry> {
   grid = Grid { width: marks.size, height: 1 }
-  draw(marks, Surface { tops, slice_count: 10 }, grid, MapSettings { side, margin }).rows[0]
+  var surface = Surface.new(grid)
+  for z in 0..10 {
+    surface.add_slice(tops.map(top => u16(if z < (top else 10) { 0 } else { 1 })), max_air: 0)
+  }
+
+  draw(marks, surface, grid, MapSettings { side, margin }).rows[0]
 }
 
 test "each column is measured from its own surface, and one of air isn't measured" {
-  expect row_of([none, Mark { z: 8, id: 1 }, none, none], [10, 2, 5, 0], side: 1, margin: 1)
+  expect row_of([none, Mark { z: 8, id: 1 }, none, none], [none, 2, 5, 0], side: 1, margin: 1)
     == [:no_surface, :dig(5, 1), :dig(2, 1), :clear]
 }
 

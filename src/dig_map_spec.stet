@@ -2,13 +2,7 @@
 part of dig_map
 
 // All that a map depends on.
-pub spec data Site {
-  marks: List<Mark?>,
-  tops: List<u32>,
-  slice_count: Int,
-  grid: Grid,
-  settings: MapSettings,
-}
+pub spec data Site { marks: List<Mark?>, surface: Surface, grid: Grid, settings: MapSettings }
 
 pub spec fn DigMap.is_right_for(self, site: Site) -> Bool {
   opaque
@@ -62,13 +56,15 @@ spec fn Site.is_in_square(self, column: Column, row: Int, at: Int) -> Bool {
     and 0 <= column.y < @grid.height
     and column.x / @settings.side == at
     and column.y / @settings.side == row
-    and @top(column) < @slice_count
+    and not @is_all_air(column)
 }
 
 pub spec fn Site.top(self, column: Column) -> Int {
   opaque
-  Int(@tops.get(column.y * @grid.width + column.x) else 0)
+  Int(@surface.air_cells.get(column.y * @grid.width + column.x) else 0)
 }
+
+pub spec fn Site.is_all_air(self, column: Column) -> Bool { @top(column) >= @surface.slice_count }
 
 pub spec fn Site.mark(self, column: Column) -> Mark? {
   opaque
@@ -103,7 +99,7 @@ pub proof fn digging_by_the_map_is_safe(
 
   require map.is_right_for(site), site.mark(other) == bone
   require 0 <= column.x < site.grid.width, 0 <= column.y < site.grid.height
-  require site.top(column) < site.slice_count
+  require not site.is_all_air(column)
   require (other.x - column.x).abs() <= margin, (other.y - column.y).abs() <= margin
 
   claim map.rows.get(column.y / map.side) is some(entries)

@@ -7,6 +7,7 @@ part regions_spec, proofs/regions
 import graph { UnionFind }
 import ./grid { Grid, are_neighbors }
 import ./measurements { Measurements, is_made_of, total_volume }
+import ./surface { Surface }
 import ./turns { Canceled, share_core_now_and_then }
 
 // A region is bone cells that are connected, as far as the slices so far show. It's open while it
@@ -16,8 +17,8 @@ pub type Region = Measurements
 // A position in a list of open regions.
 pub type Label = u32 where it < grid.max_side * grid.max_side
 
-// `tops` has the z of the block's surface above each bone cell.
-pub data Slice { z: u32, is_bone: [Bool], tops: [u32] }
+// `surface` is what its cells' depths are measured from.
+pub data Slice { z: u32, is_bone: [Bool], surface: read Surface }
 
 pub type Regions {
   pub readonly grid: Grid,
@@ -118,7 +119,7 @@ fn label_cells(
     every label, whole in result { is_made_of(whole, cells_with(label, labels, slice, width)) }
   }
 
-  Slice { z, is_bone, tops } = slice
+  Slice { z, is_bone, .. } = slice
   var measured = List<Measurements>()
   for cell in 0..is_bone.size {
     invariant total_volume(measured) == is_bone[..cell].count_of(true)
@@ -143,7 +144,8 @@ fn label_cells(
       continue
     }
 
-    part = Measurements.of_cell(u32(cell % width), u32(cell / width), z, depth: z - tops[cell])
+    depth = slice.surface.depth(cell, z)
+    part = Measurements.of_cell(u32(cell % width), u32(cell / width), z, depth)
     first = groups.find(cell)
     if first == cell {
       labels[cell] = Label(measured.size)

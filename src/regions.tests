@@ -5,9 +5,9 @@ import ./measurements { Extent }
 // Returns the regions that each slice ends, and then those that the end of the scan does.
 fn follow(grid: Grid, slices: [List<Bool>]) -> List<List<Region>> {
   var regions = Regions.new(grid), ended = List<List<Region>>()
-  tops = List.filled(grid.cell_count(), u32(0))
+  flat = Surface.new(grid)
   for z, is_bone in slices {
-    ended.push(regions.add_slice(Slice { z: u32(z), is_bone, tops }))
+    ended.push(regions.add_slice(Slice { z: u32(z), is_bone, surface: flat }))
   }
 
   ended.push(regions.finish())

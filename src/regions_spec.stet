@@ -109,7 +109,7 @@ pub spec fn cells_with(
 
 // A spec needs a value for every input. Where this one takes a default, the code panics.
 pub spec fn Slice.measure(self, cell: Int, width: grid.Side) -> Measurements {
-  depth = @z - Int(@tops.get(cell) else 0)
+  depth = @z - Int(@surface.air_cells.get(cell) else 0)
   Measurements.of_cell(
     u32.of(cell % width) else 0,
     u32.of(cell / width) else 0,

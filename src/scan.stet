@@ -1,11 +1,11 @@
 // One scan of one block: it picks out the bone, tells pieces from specks, and keeps count.
 import ./block { Division, Step, cells_of }
-import ./dig_map { DigMap, MapSettings, Surface }
+import ./dig_map { DigMap, MapSettings }
 import ./grid { Grid }
 import ./measurements { total_volume }
 import ./regions { Region, Regions, Slice }
 import ./skyline { Skyline }
-import ./surface
+import ./surface { Surface }
 import ./turns { Canceled }
 
 // With this many of the largest slices, the sum of a region's coordinates still fits in an Int.
@@ -46,7 +46,7 @@ pub type Scan {
   pub readonly settings: Settings,
   pub readonly totals: Totals,
   regions: Regions,
-  tops: List<u32>,
+  surface: Surface,
   skyline: Skyline?,  // Only a scan with a map has one.
   // The server doesn't keep the rest. They're only for claims to speak of the whole scan so far.
   pub readonly slices: ProofOnly<List<List<Density>>> = proof_only([]),
@@ -62,9 +62,9 @@ pub type Scan {
   claim every region in @regions.open { region.z.high == @slices.size - 1 }
   claim @totals.slices == @slices.size
   claim @totals.bone_cells == cells_of(@slices, @settings).count(cell => cell.is_bone)
-  claim @regions.grid == @settings.grid and @tops.size == @settings.grid.cell_count()
+  claim @regions.grid == @settings.grid and @surface.air_cells.size == @settings.grid.cell_count()
   // Depths are measured from the first cell in each column that isn't air.
-  claim surface.is_surface(@tops, @slices, @settings.max_air)
+  claim @surface.is_right_for(@slices, @settings.max_air)
   // Every bone cell so far is in a reported piece, among the specks, or in an open region.
   claim @totals.bone_cells
     == @totals.pieces.cells + @totals.specks.cells + total_volume(@regions.open)
@@ -90,9 +90,13 @@ pub spec fn counts_report(before: Totals, reported: [Piece], after: Totals) -> B
 pub fn Scan.new(settings: Settings) -> Scan {
   claim result.settings == settings and result.slices.is_empty() and result.reported.is_empty()
 
-  tops = List.filled(settings.grid.cell_count(), u32(0))
-  skyline = settings.map.map(_ => Skyline.new(settings.grid, settings.min_volume))
-  Scan { settings, totals: Totals {}, regions: Regions.new(settings.grid), tops, skyline }
+  Scan {
+    settings,
+    totals: Totals {},
+    regions: Regions.new(settings.grid),
+    surface: Surface.new(settings.grid),
+    skyline: settings.map.map(_ => Skyline.new(settings.grid, settings.min_volume)),
+  }
 }
 
 // How many regions reach the latest slice. Some may yet turn out to be specks, or join each other.
@@ -136,21 +140,21 @@ pub fn Scan.add_slice(edit self, densities: [Density]) -> List<Piece>
   // The open regions are joined and measured by this slice's bone, its number and the surface.
   claim if succeeds {
     is_bone = densities.map(density => @settings.bone.low <= density <= @settings.bone.high)
-    @regions.follows(old @regions, Slice { z: u32(old @totals.slices), is_bone, tops: @tops })
+    @regions.follows(old @regions, Slice { z: u32(old @totals.slices), is_bone, surface: @surface })
   }
 
   if @totals.slices >= max_slices { fail TooManySlices {} }
   z = u32(@totals.slices)
-  if @settings.max_air is some(air) { surface.lower_through_air(edit @tops, densities, air, z) }
-  prove every cell, top in @tops {
-    top == surface.top_of(@slices + [densities], cell, @settings.max_air)
+  @surface.add_slice(densities, @settings.max_air)
+  prove every column, count in @surface.air_cells {
+    count == surface.top_of(@slices + [densities], column, @settings.max_air)
   } by {
-    surface.one_more_slice(@slices, densities, cell, @settings.max_air)
+    surface.one_more_slice(@slices, densities, column, @settings.max_air)
   }
 
   bone = @settings.bone
   is_bone = densities.map(density => bone.low <= density <= bone.high)
-  slice = Slice { z, is_bone, tops: @tops }
+  slice = Slice { z, is_bone, surface: @surface }
   ended = @regions.add_slice(slice) catch canceled {
     self = Scan.new(@settings)
     fail canceled
@@ -214,8 +218,7 @@ pub fn Scan.finish(take self) -> (List<Piece>, Totals, DigMap?) fails Canceled {
   pieces = discard_specks(@regions.finish(), @settings.min_volume, edit totals)
   (some(skyline), some(wanted)) = (take @skyline, @settings.map) else return (pieces, totals, none)
   marks = skyline.finish(@totals.pieces.regions)
-  ground = Surface { tops: @tops, slice_count: totals.slices }
-  (pieces, totals, dig_map.draw(marks, ground, @settings.grid, wanted))
+  (pieces, totals, dig_map.draw(marks, @surface, @settings.grid, wanted))
 }
 
 // Counts each region as a piece or a speck, and returns the pieces.

@@ -1,13 +1,14 @@
 import random
 import ./flood_fill { Cell }
 import ./regions { Slice }
+import ./surface { Surface }
 
 // It also checks that no column ever has more candidates than there's room for.
 fn marks_of(grid: Grid, slices: [List<Bool>], min_volume: Int) -> List<Mark?> {
   var regions = Regions.new(grid), skyline = Skyline.new(grid, min_volume), piece_count = 0
-  tops = List.filled(grid.cell_count(), u32(0))
+  flat = Surface.new(grid)
   for z, is_bone in slices {
-    ended = regions.add_slice(Slice { z: u32(z), is_bone, tops })
+    ended = regions.add_slice(Slice { z: u32(z), is_bone, surface: flat })
     skyline.add_slice(regions, u32(z), piece_count)
     piece_count += ended.count(region => region.volume >= min_volume)
 

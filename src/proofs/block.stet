@@ -480,8 +480,8 @@ pub proof fn adding_a_slice(
 ) {
   require division.is_right_for(cells_of(slices, settings)), division.ends_with(step.before)
   require step.after.follows(step.before, step.slice), step.after.grid == settings.grid
-  require step.slice.z == slices.size, step.slice.tops.size == densities.size
-  require surface.is_surface(step.slice.tops, slices + [densities], settings.max_air)
+  require step.slice.z == slices.size, step.slice.surface.air_cells.size == densities.size
+  require step.slice.surface.is_right_for(slices + [densities], settings.max_air)
   require step.slice.is_bone
     == densities.map(density => settings.bone.low <= density <= settings.bone.high)
 
