@@ -14,6 +14,15 @@ import ./surface
 
 pub spec data Cell { x: Int, y: Int, z: Int, depth: Int, is_bone: Bool }
 
+spec fn is_bone(density: Density, settings: Settings) -> Bool {
+  settings.bone.low <= density <= settings.bone.high
+}
+
+// Which of a slice's cells are bone.
+pub spec fn bone_in(densities: [Density], settings: Settings) -> [Bool] {
+  densities.map(density => is_bone(density, settings))
+}
+
 // All of a block's cells, in the order that they were sent.
 pub spec fn cells_of(slices: [List<Density>], settings: Settings) -> [Cell] {
   if slices.is_empty() { return [] }
@@ -28,8 +37,7 @@ spec fn cells_of_last(slices: [List<Density>], settings: Settings) -> [Cell] {
     y: at / settings.grid.width,
     z,
     depth: z - surface.top_of(slices, at, settings.max_air),
-    is_bone: densities.get(at) is some(density)
-      and settings.bone.low <= density <= settings.bone.high,
+    is_bone: densities.get(at) is some(density) and is_bone(density, settings),
   })
 }
 

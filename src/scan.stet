@@ -1,9 +1,9 @@
 // One scan of one block: it picks out the bone, tells pieces from specks, and keeps count.
-import ./block { Division, Step, cells_of }
+import ./block { Division, Step, bone_in, cells_of }
 import ./dig_map { DigMap, MapSettings }
 import ./grid { Grid }
 import ./measurements { total_volume }
-import ./regions { Region, Regions, Slice }
+import ./regions { Region, Regions, Slice, not_continued }
 import ./skyline { Skyline }
 import ./surface { Surface }
 import ./turns { Canceled }
@@ -56,18 +56,23 @@ pub type Scan {
   // The regions that have ended and those that are open are the right ones for all the slices.
   claim @division.is_right_for(cells_of(@slices, @settings))
   claim @division.ends_with(@regions)
-  // Each region that has ended was reported once, or else counted as a speck.
-  claim sorts_out(@division.ended, @settings.min_volume, @reported, @totals)
   // No region stays open once a slice has passed it by.
   claim every region in @regions.open { region.z.high == @slices.size - 1 }
+  // Each region that has ended was reported once, or else counted as a speck.
+  claim sorts_out(@division.ended, @settings.min_volume, @reported, @totals)
+  // `sorts_out` says nothing of the other two totals.
   claim @totals.slices == @slices.size
   claim @totals.bone_cells == cells_of(@slices, @settings).count(cell => cell.is_bone)
-  claim @regions.grid == @settings.grid and @surface.air_cells.size == @settings.grid.cell_count()
-  // Depths are measured from the first cell in each column that isn't air.
-  claim @surface.is_right_for(@slices, @settings.max_air)
-  // Every bone cell so far is in a reported piece, among the specks, or in an open region.
+  // Every bone cell so far is in a reported piece, among the specks, or in an open region. This is
+  // about the totals alone, so it doesn't depend on block.stet's terms being the right ones.
   claim @totals.bone_cells
     == @totals.pieces.cells + @totals.specks.cells + total_volume(@regions.open)
+  // Depths are measured from the first cell in each column that isn't air.
+  claim @surface.is_right_for(@slices, @settings.max_air)
+  claim @regions.grid == @settings.grid and @surface.air_cells.size == @settings.grid.cell_count()
+
+// `pieces` has just those that reach the last slice, but `totals` and `map` are the whole scan's.
+pub data Finished { pieces: List<Piece>, totals: Totals, map: DigMap? }
 
 pub data TooManySlices {}
 
@@ -79,12 +84,6 @@ pub spec fn sorts_out(ended: [Region], min_volume: Int, pieces: [Piece], totals:
     and totals.pieces.cells == total_volume(pieces)
     and totals.specks.regions == specks.size
     and totals.specks.cells == total_volume(specks)
-}
-
-// The totals for pieces went up by just what was reported.
-pub spec fn counts_report(before: Totals, reported: [Piece], after: Totals) -> Bool {
-  after.pieces.regions == before.pieces.regions + reported.size
-    and after.pieces.cells == before.pieces.cells + total_volume(reported)
 }
 
 pub fn Scan.new(settings: Settings) -> Scan {
@@ -107,40 +106,24 @@ pub fn Scan.open_count(self) -> Size { @regions.open.size }
 pub fn Scan.add_slice(edit self, densities: [Density]) -> List<Piece>
     fails TooManySlices | Canceled {
   require densities.size == @settings.grid.cell_count()
+
+  // Scan's claims don't say when a slice may fail, or what's left then.
   claim (fails TooManySlices(_)) == (old @totals.slices >= max_slices)
   claim if fails TooManySlices(_) { identical(self, old self) }
   claim if fails Canceled(_) { @slices.is_empty() }
+
+  // These tie Scan's claims to what this call was given, and what it returns.
   claim @settings == old @settings
   claim if succeeds {
     @slices == old @slices + [densities] and @reported == old @reported + result
   }
 
-  // A piece is reported by the slice right after its last one.
+  // The regions that end now are just those that this slice's bone doesn't continue. Scan's claims
+  // don't say in what order they end.
   claim if succeeds {
-    every piece in result { piece.z.high == old @totals.slices - 1 }
-  }
-
-  claim if succeeds {
-    @totals.bone_cells
-      == old @totals.bone_cells
-        + densities.count(density => @settings.bone.low <= density <= @settings.bone.high)
-  }
-
-  claim if succeeds { counts_report(old @totals, result, @totals) }
-
-  // It reports just the regions that this slice's bone doesn't continue, apart from the specks,
-  // which it counts.
-  claim if succeeds {
-    is_bone = densities.map(density => @settings.bone.low <= density <= @settings.bone.high)
-    ended = regions.not_continued(old @regions.open, old @regions.labels, is_bone)
-    result == ended.filter(region => region.volume >= @settings.min_volume)
-      and @totals.specks.regions == old @totals.specks.regions + ended.size - result.size
-  }
-
-  // The open regions are joined and measured by this slice's bone, its number and the surface.
-  claim if succeeds {
-    is_bone = densities.map(density => @settings.bone.low <= density <= @settings.bone.high)
-    @regions.follows(old @regions, Slice { z: u32(old @totals.slices), is_bone, surface: @surface })
+    is_bone = bone_in(densities, @settings)
+    @division.ended
+      == old @division.ended + not_continued(old @regions.open, old @regions.labels, is_bone)
   }
 
   if @totals.slices >= max_slices { fail TooManySlices {} }
@@ -155,16 +138,15 @@ pub fn Scan.add_slice(edit self, densities: [Density]) -> List<Piece>
   bone = @settings.bone
   is_bone = densities.map(density => bone.low <= density <= bone.high)
   slice = Slice { z, is_bone, surface: @surface }
-  ended = @regions.add_slice(slice) catch canceled {
+  ended = {
+    left_behind = @regions.add_slice(slice)
+    if edit @skyline is some(skyline) { skyline.add_slice(@regions, z, @totals.pieces.regions) }
+    left_behind
+  } catch canceled {
+    // The slice is half added, and there's no copy to go back to. Scan's claims have to hold even
+    // after a failure, and they do for an empty scan, which can't report half a region either.
     self = Scan.new(@settings)
     fail canceled
-  }
-
-  if edit @skyline is some(skyline) {
-    skyline.add_slice(@regions, z, @totals.pieces.regions) catch canceled {
-      self = Scan.new(@settings)
-      fail canceled
-    }
   }
 
   spec step = Step { before: old @regions, slice, after: @regions }
@@ -181,8 +163,8 @@ pub fn Scan.add_slice(edit self, densities: [Density]) -> List<Piece>
   pieces
 }
 
-// Returns the pieces that reach the last slice, the scan's final totals, and any map.
-pub fn Scan.finish(take self) -> (List<Piece>, Totals, DigMap?) fails Canceled {
+// Ends the regions that are still open, and draws any map.
+pub fn Scan.finish(take self) -> Finished fails Canceled {
   // The scan has reported and counted just the regions of its division, which Scan's first claim
   // says are the right ones for the whole block.
   spec whole = old self
@@ -190,49 +172,44 @@ pub fn Scan.finish(take self) -> (List<Piece>, Totals, DigMap?) fails Canceled {
     sorts_out(
       whole.division.regions(),
       whole.settings.min_volume,
-      whole.reported + result.0,
-      result.1,
+      whole.reported + result.pieces,
+      result.totals,
     )
   }
 
+  // The other two totals are as the last slice left them.
+  claim if succeeds {
+    result.totals.slices == whole.totals.slices
+      and result.totals.bone_cells == whole.totals.bone_cells
+  }
+
+  // Every bone cell is counted exactly once, in a piece or among the specks. As in Scan's claim,
+  // that doesn't depend on block.stet's terms.
+  claim if succeeds {
+    result.totals.pieces.cells + result.totals.specks.cells == result.totals.bone_cells
+  }
+
   // A map is only drawn if it was asked for, and only that can be canceled.
-  claim if whole.settings.map is none { succeeds and result.2 is none }
-
-  // Every bone cell is counted exactly once, in a piece or among the specks.
-  claim if succeeds {
-    result.1.pieces.cells + result.1.specks.cells == result.1.bone_cells
-  }
-
-  claim if succeeds { result.1.bone_cells == whole.totals.bone_cells }
-  claim if succeeds { counts_report(whole.totals, result.0, result.1) }
-  claim if succeeds {
-    result.0 == whole.regions.open.filter(region => region.volume >= whole.settings.min_volume)
-  }
-
-  claim if succeeds { result.1.slices == whole.totals.slices }
-  claim if succeeds {
-    result.1.specks.regions == whole.totals.specks.regions + whole.regions.open.size - result.0.size
-  }
+  claim if whole.settings.map is none { succeeds and result.map is none }
 
   var totals = @totals
   pieces = discard_specks(@regions.finish(), @settings.min_volume, edit totals)
-  (some(skyline), some(wanted)) = (take @skyline, @settings.map) else return (pieces, totals, none)
+  (some(skyline), some(wanted)) = (take @skyline, @settings.map)
+    else return Finished { pieces, totals, map: none }
   marks = skyline.finish(@totals.pieces.regions)
-  (pieces, totals, dig_map.draw(marks, @surface, @settings.grid, wanted))
+  Finished { pieces, totals, map: dig_map.draw(marks, @surface, @settings.grid, wanted) }
 }
 
 // Counts each region as a piece or a speck, and returns the pieces.
 fn discard_specks(take ended: List<Region>, min_volume: Int, edit totals: Totals) -> List<Piece> {
+  // These are the steps by which its callers keep `sorts_out`, and lose no cell.
+  spec specks = (old ended).filter(region => region.volume < min_volume)
   claim result == (old ended).filter(region => region.volume >= min_volume)
-  claim counts_report(old totals, result, totals)
-  claim totals.specks.regions
-    == old totals.specks.regions + (old ended).count(region => region.volume < min_volume)
-  claim totals.pieces.cells + totals.specks.cells
-    == old totals.pieces.cells + old totals.specks.cells + total_volume(old ended)
-  claim totals.specks.cells
-    == old totals.specks.cells
-      + total_volume((old ended).filter(region => region.volume < min_volume))
-  claim totals.bone_cells == old totals.bone_cells and totals.slices == old totals.slices
+  claim totals.pieces.regions == old totals.pieces.regions + result.size
+  claim totals.pieces.cells == old totals.pieces.cells + total_volume(result)
+  claim totals.specks.regions == old totals.specks.regions + specks.size
+  claim totals.specks.cells == old totals.specks.cells + total_volume(specks)
+  claim total_volume(result) + total_volume(specks) == total_volume(old ended)
 
   for region in ended {
     edit count = if region.volume >= min_volume { totals.pieces } else { totals.specks }

@@ -14,7 +14,7 @@ fn volumes(pieces: [Piece]) -> List<Int> { pieces.map(piece => piece.volume) }
 test "both ends of the range are bone, and what's denser isn't" {
   var scan = scan_of_row(6, 1)
   _ = scan.add_slice([4, 5, 6, 7, 8, 65535])
-  (pieces, totals, _) = scan.finish()
+  Finished { pieces, totals, .. } = scan.finish()
   expect volumes(pieces) == [3]
   expect totals.bone_cells == 3
 }
@@ -31,7 +31,7 @@ test "small branches aren't discarded before they join" {
   var scan = scan_of_row(3, 5)
   _ = scan.add_slice([5, 0, 5])
   _ = scan.add_slice([5, 5, 5])
-  (pieces, totals, _) = scan.finish()
+  Finished { pieces, totals, .. } = scan.finish()
   expect volumes(pieces) == [5]
   expect totals.specks == Count {}
 }
@@ -50,7 +50,7 @@ fn depths(slices: [List<Density>], max_air: Density?) -> List<u32> {
   var scan = Scan.new(Settings { ..scan_of_row(slices[0].size, 1).settings, max_air })
   var pieces = List<Piece>()
   for densities in slices { pieces.append(scan.add_slice(densities)) }
-  pieces.append(scan.finish().0)
+  pieces.append(scan.finish().pieces)
   pieces.map(piece => piece.depth)
 }
 

@@ -8,7 +8,7 @@ import ./grid { Grid }
 import ./millimetres { CellSize }
 import ./protocol { Command, Format, Refusal }
 import ./room
-import ./scan { Density, Piece, Scan, Settings, TooManySlices, Totals, max_slices }
+import ./scan { Density, Finished, Piece, Scan, Settings, TooManySlices, Totals, max_slices }
 import ./turns { Canceled, share_core }
 
 pub const options: listener.Options = listener.Options {
@@ -92,7 +92,7 @@ fn run_scan(edit connection: Connection, settings: Settings, format: Format, cel
 
   // What the scan returns is sent once, and nothing else is.
   claim before send_pieces(_, pieces, _, _) {
-    (last Scan.finish returned finished and finished.0 == pieces)
+    (last Scan.finish returned finished and finished.pieces == pieces)
       or (not Scan.finish called and last Scan.add_slice returned pieces)
   }
 
@@ -133,7 +133,7 @@ fn run_scan(edit connection: Connection, settings: Settings, format: Format, cel
 
   // The totals are the finished scan's.
   claim before protocol.totals_line(totals) {
-    last Scan.finish returned finished and finished.1 == totals
+    last Scan.finish returned finished and finished.totals == totals
   }
 
   // Every piece and map line is written with this scan's size of cell, or in cells if it has none.
@@ -158,7 +158,7 @@ fn run_scan(edit connection: Connection, settings: Settings, format: Format, cel
   }
 
   connection.flush()  // The last slice's reply shouldn't wait for the map.
-  (pieces, totals, map) = scan.finish()
+  Finished { pieces, totals, map } = scan.finish()
   send_pieces(edit connection, pieces, totals, cell_size)
   if map is some(drawn) { send_map(edit connection, drawn, cell_size) }
   connection.send(protocol.totals_line(totals))

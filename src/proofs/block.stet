@@ -482,8 +482,7 @@ pub proof fn adding_a_slice(
   require step.after.follows(step.before, step.slice), step.after.grid == settings.grid
   require step.slice.z == slices.size, step.slice.surface.air_cells.size == densities.size
   require step.slice.surface.is_right_for(slices + [densities], settings.max_air)
-  require step.slice.is_bone
-    == densities.map(density => settings.bone.low <= density <= settings.bone.high)
+  require step.slice.is_bone == bone_in(densities, settings)
 
   spec next = division.after(step)
   claim next.is_right_for(cells_of(slices + [densities], settings))
@@ -518,7 +517,7 @@ pub proof fn bone_in_one_more_slice(
   require densities.size == settings.grid.cell_count()
   claim cells_of(slices + [densities], settings).count(cell => cell.is_bone)
     == cells_of(slices, settings).count(cell => cell.is_bone)
-      + densities.count(density => settings.bone.low <= density <= settings.bone.high)
+      + densities.count(density => is_bone(density, settings))
 
   fresh = cells_of_last(slices + [densities], settings)
   prove cells_of(slices + [densities], settings) == cells_of(slices, settings) + fresh
