@@ -9,8 +9,12 @@ pub const max_command_size = 256
 // How a scan's densities are written: as decimal text, or raw, in one byte or two.
 pub type Format = text | u8 | u16le
 
+// All that a `scan` command asks for. `settings` are for the scan itself, `format` is for reading
+// its slices, and `cell_size` is for writing its replies.
+pub data Request { settings: Settings, format: Format = :text, cell_size: CellSize? = none }
+
 // A raw slice says how many bytes follow.
-pub type Command = scan(Settings, Format, CellSize?) | slice(Int?) | end
+pub type Command = scan(Request) | slice(Int?) | end
 
 // Why the server gives up on a connection. A case's name is the code that the client sees.
 pub type Problem =
@@ -30,13 +34,13 @@ pub data Refusal { problem: Problem, detail: Text }
 
 pub fn parse_command(line: [u8]) -> Command fails Refusal {
   // A map is only for a scan that says what counts as air. A guess could send a tool into bone.
-  claim if succeeds and result is :scan(settings, _, _) and settings.map is not none {
+  claim if succeeds and result is :scan(request) and request.settings.map is not none {
     last settings_by_name returned given and given.has(:max_air)
   }
 
   words = line.words().list()
   match words {
-    ["scan", ..] => parse_scan(words[1..])
+    ["scan", ..] => :scan(parse_request(words[1..]))
     ["slice"] => :slice(none)
     ["slice", word] => :slice(parse_slice_size(word)
       else fail Refusal { problem: :bad_command, detail: "expected slice or slice bytes=N" })
@@ -63,7 +67,7 @@ fn Setting.refusal(self) -> Refusal {
   Refusal { problem: :bad_setting, detail: "{@name} must be {@rule}" }
 }
 
-fn parse_scan(words: [[u8]]) -> Command fails Refusal {
+fn parse_request(words: [[u8]]) -> Request fails Refusal {
   given = settings_by_name(words)
   width = read_setting(given, :width, parse_side)
   height = read_setting(given, :height, parse_side)
@@ -85,8 +89,12 @@ fn parse_scan(words: [[u8]]) -> Command fails Refusal {
     fail Refusal { problem: :bad_setting, detail: "bone must begin below 256 in format u8" }
   }
 
-  if not given.has(:cell_mm) { return :scan(settings, format, none) }
-  :scan(settings, format, read_setting(given, :cell_mm, parse_cell_size))
+  var request = Request { settings, format }
+  if given.has(:cell_mm) {
+    request.cell_size = read_setting(given, :cell_mm, parse_cell_size)
+  }
+
+  request
 }
 
 fn parse_map(given: Map<Setting, Text>, min_volume: Int) -> MapSettings? fails Refusal {

@@ -5,8 +5,9 @@ fn refusal_of(line: Str) -> Text {
 
 test "settings come in any order" {
   grid = Grid { width: 4096, height: 1 }
+  settings = Settings { grid, bone: DensityRange { low: 0, high: 65535 } }
   expect parse_command("scan bone=0..65535 height=1  width=4096")
-    == :scan(Settings { grid, bone: DensityRange { low: 0, high: 65535 } }, :text, none)
+    == :scan(Request { settings, format: :text, cell_size: none })
 }
 
 test "a side that's missing or out of range is refused" {
@@ -101,9 +102,9 @@ test "of several bad settings, the same one is always named" {
 }
 
 fn cell_size_of(value: Str) -> CellSize? {
-  :scan(_, _, cell_size) =
+  :scan(request) =
     parse_command("scan width=1 height=1 bone=8..10 cell_mm={value}") else panic("it's a scan")
-  cell_size
+  request.cell_size
 }
 
 test "a cell's size is one number for all three axes, or one for each" {

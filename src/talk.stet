@@ -6,9 +6,9 @@ import ./delivery
 import ./dig_map { DigMap }
 import ./grid { Grid }
 import ./millimetres { CellSize }
-import ./protocol { Command, Format, Refusal }
+import ./protocol { Command, Format, Refusal, Request }
 import ./room
-import ./scan { Density, Finished, Piece, Scan, Settings, TooManySlices, Totals, max_slices }
+import ./scan { Density, Finished, Piece, Scan, TooManySlices, Totals, max_slices }
 import ./turns { Canceled, share_core }
 
 pub const options: listener.Options = listener.Options {
@@ -55,25 +55,25 @@ spec fn holds_nothing_back() -> Bool {
 }
 
 fn serve_scans(edit connection: Connection) {
-  // A scan has the settings, the format and the size of cell that the client asked for.
-  claim before run_scan(_, settings, format, cell_size) {
-    last read_command returned command and command == :scan(settings, format, cell_size)
+  // A scan is run just as the client asked for it.
+  claim before run_scan(_, request) {
+    last read_command returned command and command == :scan(request)
   }
 
   claim before room.run_when_free(_, _) { holds_nothing_back() }
 
   loop {
-    :scan(settings, format, cell_size) = read_command(edit connection)
+    :scan(request) = read_command(edit connection)
       else fail Refusal { problem: :bad_command, detail: "no scan has begun" }
-    if room.megabytes_if_too_large(settings) is some(megabytes) {
+    if room.megabytes_if_too_large(request.settings) is some(megabytes) {
       detail = "raise STET_MEMORY to at least {megabytes}M for this scan"
       fail Refusal { problem: :too_large, detail }
     }
 
     connection.flush()  // The last scan's results shouldn't wait for this one's room.
-    has_run = room.run_when_free(settings, () => {
+    has_run = room.run_when_free(request.settings, () => {
       // A client that has only stopped sending can still read why it got no totals.
-      run_scan(edit connection, settings, format, cell_size) catch listener.EndReason(:closed) {
+      run_scan(edit connection, request) catch listener.EndReason(:closed) {
         fail Refusal { problem: :unfinished, detail: "the input stopped before the scan's end" }
       }
     })
@@ -86,7 +86,7 @@ fn serve_scans(edit connection: Connection) {
 }
 
 // If the scan is broken off, its open regions are dropped, since they might have gone on growing.
-fn run_scan(edit connection: Connection, settings: Settings, format: Format, cell_size: CellSize?) {
+fn run_scan(edit connection: Connection, request: Request) {
   // Only the client's `end` ends the regions that are still open.
   claim before Scan.finish(_) { last read_command returned :end }
 
@@ -103,10 +103,10 @@ fn run_scan(edit connection: Connection, settings: Settings, format: Format, cel
   claim if succeeds { send_pieces.calls.size == Scan.add_slice.calls.size + 1 }
 
   // No raw slice is read unless it came with a size, and that's the size of a slice.
-  claim before read_slice(_, grid, used) {
-    size = settings.grid.cell_count() * if format is :u16le { 2 } else { 1 }
-    grid == settings.grid
-      and used == format
+  claim before read_slice(_, grid, format) {
+    size = grid.cell_count() * if format is :u16le { 2 } else { 1 }
+    grid == request.settings.grid
+      and format == request.format
       and (format is :text or (last read_command returned command and command == :slice(size)))
   }
 
@@ -116,13 +116,13 @@ fn run_scan(edit connection: Connection, settings: Settings, format: Format, cel
   // There's one scan, with the client's settings, and it has had every slice that was read.
   claim before Scan.add_slice(scan, _) {
     Scan.new.calls.size == 1
-      and scan.settings == settings
+      and scan.settings == request.settings
       and scan.slices.size + 1 == read_slice.calls.size
   }
 
   claim before Scan.finish(scan) {
     Scan.new.calls.size == 1
-      and scan.settings == settings
+      and scan.settings == request.settings
       and scan.slices.size == read_slice.calls.size
   }
 
@@ -137,10 +137,10 @@ fn run_scan(edit connection: Connection, settings: Settings, format: Format, cel
   }
 
   // Every piece and map line is written with this scan's size of cell, or in cells if it has none.
-  claim before protocol.piece_line(_, _, used) { used == cell_size }
-  claim before protocol.map_line(_, _, used) { used == cell_size }
+  claim before protocol.piece_line(_, _, cell_size) { cell_size == request.cell_size }
+  claim before protocol.map_line(_, _, cell_size) { cell_size == request.cell_size }
 
-  var scan = Scan.new(settings)
+  var scan = Scan.new(request.settings)
   connection.send("ready\n")
   loop {
     // Each slice that has been read has been added and answered.
@@ -148,10 +148,10 @@ fn run_scan(edit connection: Connection, settings: Settings, format: Format, cel
     invariant send_pieces.calls.size == Scan.add_slice.calls.size and Scan.new.calls.size == 1
 
     match read_command(edit connection) {
-      :scan(_, _, _) => fail Refusal { problem: :bad_command, detail: "the last scan hasn't ended" }
+      :scan(_) => fail Refusal { problem: :bad_command, detail: "the last scan hasn't ended" }
       :slice(size) => {
-        protocol.check_slice_size(size, settings.grid, format)
-        answer_slice(edit connection, edit scan, format, cell_size)
+        protocol.check_slice_size(size, request.settings.grid, request.format)
+        answer_slice(edit connection, edit scan, request)
       }
       :end => break
     }
@@ -159,25 +159,20 @@ fn run_scan(edit connection: Connection, settings: Settings, format: Format, cel
 
   connection.flush()  // The last slice's reply shouldn't wait for the map.
   Finished { pieces, totals, map } = scan.finish()
-  send_pieces(edit connection, pieces, totals, cell_size)
-  if map is some(drawn) { send_map(edit connection, drawn, cell_size) }
+  send_pieces(edit connection, pieces, totals, request.cell_size)
+  if map is some(drawn) { send_map(edit connection, drawn, request.cell_size) }
   connection.send(protocol.totals_line(totals))
 }
 
-fn answer_slice(
-  edit connection: Connection,
-  edit scan: Scan,
-  format: Format,
-  cell_size: CellSize?,
-) {
+fn answer_slice(edit connection: Connection, edit scan: Scan, request: Request) {
   z = scan.totals.slices
-  densities = read_slice(edit connection, scan.settings.grid, format)
+  densities = read_slice(edit connection, scan.settings.grid, request.format)
   pieces = scan.add_slice(densities) catch TooManySlices(_) {
     fail Refusal { problem: :too_many_slices, detail: "the limit is {max_slices}" }
   }
 
   share_core()
-  send_pieces(edit connection, pieces, scan.totals, cell_size)
+  send_pieces(edit connection, pieces, scan.totals, request.cell_size)
   connection.send(protocol.slice_line(z, scan.open_count()))
 }
 
