@@ -32,6 +32,10 @@ pub type Problem =
 
 pub data Refusal { problem: Problem, detail: Text }
 
+pub fn busy() -> Refusal {
+  Refusal { problem: :busy, detail: "the server has no room, so try later" }
+}
+
 pub fn parse_command(line: [u8]) -> Command fails Refusal {
   // A map is only for a scan that says what counts as air. A guess could send a tool into bone.
   claim if succeeds and result is :scan(request) and request.settings.map is not none {

@@ -1,30 +1,13 @@
 // Handles one connection, which carries any number of scans, one after another.
-import net
-import tasks
 import server/listener { Connection }
-import ./delivery
 import ./dig_map { DigMap }
+import ./ending
 import ./grid { Grid }
 import ./millimetres { CellSize }
 import ./protocol { Command, Format, Refusal, Request }
 import ./room
 import ./scan { Density, Finished, Piece, Scan, TooManySlices, Totals, max_slices }
 import ./turns { Canceled, share_core }
-
-pub const options: listener.Options = listener.Options {
-  // Unlike `shutdown_timeout`, this leaves a canceled connection time to free a large scan.
-  drain_timeout: 3s,
-  idle_timeout: 10m,  // Slices may come straight from a scanner, at its pace.
-  request_read_timeout: 10m,
-  write_timeout: delivery.max_stall,
-  on_end_timeout: forever,  // `send_goodbye` has its own limits.
-  files_per_connection: 0,
-  memory_per_connection: 256 << 10,  // This is for its buffers. room.stet accounts for its scan.
-}
-
-fn busy() -> Refusal {
-  Refusal { problem: :busy, detail: "the server has no room, so try later" }
-}
 
 pub fn handle_connection(edit connection: Connection) {
   // There's no way around the claims of `run_scan` and `send_pieces`.
@@ -33,14 +16,9 @@ pub fn handle_connection(edit connection: Connection) {
 
   serve_scans(edit connection) catch failure {
     match failure {
-      // A refusal closes the connection, since what follows may be the rest of a slice.
-      Refusal(refusal) => {
-        connection.send(protocol.refusal_line(refusal))
-        connection.flush()
-        delivery.finish(connection.socket)
-      }
+      Refusal(refusal) => ending.refuse(edit connection, refusal)
       Canceled(_) => {
-        connection.mark_idle()  // Only whole lines have been sent, so `send_goodbye` can add one.
+        connection.mark_idle()  // Only whole lines have been sent, so `ending.on_end` can add one.
         fail listener.EndReason.draining
       }
       listener.EndReason(reason) => fail reason
@@ -80,7 +58,7 @@ fn serve_scans(edit connection: Connection) {
 
     if not has_run {
       share_core()
-      fail busy()
+      fail protocol.busy()
     }
   }
 }
@@ -225,37 +203,4 @@ fn read_text_row(edit connection: Connection, grid: Grid, y: Int) -> List<Densit
 fn read_command(edit connection: Connection) -> Command {
   connection.mark_idle()  // A shutdown doesn't wait for a connection that is between commands.
   protocol.parse_command(connection.read_line(protocol.max_command_size))
-}
-
-// The listener calls this whenever a connection ends, unless handle_connection returned normally.
-pub fn send_goodbye(socket: net.Conn, reason: listener.EndReason) {
-  match reason {
-    :full => send_briefly(socket, busy())
-    :idle =>
-      send_briefly(socket, Refusal { problem: :idle, detail: "nothing arrived for too long" })
-    :draining =>
-      send_briefly(socket, Refusal { problem: :shutdown, detail: "the server is stopping" })
-    :too_long =>
-      send_patiently(socket, Refusal { problem: :too_long, detail: "a line is too long" })
-
-    // This can't land inside a line, since a socket takes no more after a write was interrupted.
-    :stopped(:memory) => {
-      detail = "raise STET_MEMORY, and begin the scan again"
-      send_patiently(socket, Refusal { problem: :out_of_memory, detail })
-    }
-    :closed => delivery.finish(socket)
-    :stopped(_) | :aborted => {}
-  }
-}
-
-// For when the client has had its time, or the server has none to give.
-fn send_briefly(socket: net.Conn, refusal: Refusal) {
-  _ = tasks.limit_waits(2s, () => Net.write(socket, protocol.refusal_line(refusal)))
-}
-
-fn send_patiently(socket: net.Conn, refusal: Refusal) {
-  line = protocol.refusal_line(refusal)
-  if tasks.idle_write_timeout(delivery.max_stall, () => Net.write(socket, line)) is :sent {
-    delivery.finish(socket)
-  }
 }
