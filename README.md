@@ -142,7 +142,7 @@ Its piece and its map are then:
 Everything else stays in cells, including `map`, `margin`, `min_volume` and a map line's `y=`. The pieces, their ids and the totals are the same as without `cell_mm`.
 
 ## What's proved
-These hold for a whole scan of any size, with any settings, after each slice and at its end. A region is a piece, a speck, or bone that may still grow into either. src/block.stet defines the terms, and the claims are in src/scan.stet.
+These hold for a whole scan of any size, with any settings, after each slice and at its end. A region is a piece, a speck, or bone that may still grow into either. src/block.stet defines the terms, and the claims are in src/scan.stet, src/scan_loop.stet and src/talk.stet.
 - Every cell in the bone range is in exactly one region, and no other cell is in any. Bone cells that touch are in the same region, however late they meet, and no region reaches across a gap.
 - A region's volume, box and sums of coordinates are just those of its cells. Its center is their mean, to the nearest hundredth.
 - The surface is the first cell in each column that isn't air, and a region's depth is the least of its cells' depths below that. So you can dig that many cells straight down from the surface, anywhere, and not reach its bone. **A surface to one side may be nearer.**
@@ -158,7 +158,7 @@ A map is drawn from `map`, `margin`, and each column's surface and highest cell 
 - The map has an entry for each square, and each entry follows the exact rule under "A map of how deep to dig", including ties, `-` and `.`.
 - Taking D cells off a column removes none that's within `margin` of a piece in all of x, y and z. Under `-`, that's so at any depth.
 
-Millimetres are proved from the box, or the depth in cells, that they're worked out from. The claims are in src/millimetres.stet and src/talk.stet.
+Millimetres are proved from the box, or the depth in cells, that they're worked out from. The claims are in src/millimetres.stet and src/scan_loop.stet.
 - A size is the nearest tenth to the box's true length along each axis, with halves going up.
 - A depth in millimetres is never more than the depth in cells times Z, and is less than a tenth short of that.
 - Each piece and map line is given the cell size that was read for its scan, or none if there was none.
