@@ -1,6 +1,6 @@
-// Random blocks for the tests, with what a client sends for each and what it should be told.
+// Random blocks for the tests. requests.tests has what a client sends for one, and model.tests has
+// what it should be told.
 import random
-import ./flood_fill { Cell, highest, lowest }
 import ./protocol { Format }
 
 // Its densities are indexed by z, y and x. A setting that's none isn't sent, unless it has to be.
@@ -118,159 +118,4 @@ fn pick(edit rng: random.Rng, low: Int, high: Int) -> Int {
     1 => high
     else => low + rng.below(high - low + 1)
   }
-}
-
-pub fn Block.request(self, format: Format) -> List<u8> {
-  @requests(format).flat_map(bytes => bytes)
-}
-
-// The command that begins the scan, each slice, and the command that ends it.
-pub fn Block.requests(self, format: Format) -> List<List<u8>> {
-  var command = "scan width={@width} height={@height} bone={@bone_low}..{@bone_high}"
-  if @max_air is some(air) {
-    command.add(" max_air={air}")
-  } else if @map is not none {
-    command.add(" max_air=none")
-  }
-
-  if @min_volume is some(volume) { command.add(" min_volume={volume}") }
-  if @map is some(side) { command.add(" map={side}") }
-  if @margin is some(cells) { command.add(" margin={cells}") }
-  if @cell_nm is some(edges) {
-    sizes = edges[..].map(nm => "{nm / 1_000_000}.{(nm % 1_000_000).zero_pad(6)}")
-    command.add(" cell_mm={sizes.join(",")}")
-  }
-
-  var requests: List<List<u8>> = ["{command} format={format.name}\n".into_bytes()]
-  for rows in @densities {
-    var bytes = List<u8>()
-    for row in rows {
-      match format {
-        :text => bytes.extend(row.map(density => "{density}").join(" ") + "\n")
-        :u8 => for density in row { bytes.push(u8(density)) }
-        :u16le => for density in row { bytes.extend([u8(density % 256), u8(density / 256)]) }
-      }
-    }
-
-    header = if format is :text { "slice\n" } else { "slice bytes={bytes.size}\n" }
-    requests.push(concat([header, bytes]))
-  }
-
-  requests.push(copy "end\n".bytes)
-  requests
-}
-
-fn Block.bone(self) -> List<Cell> {
-  var cells = List<Cell>()
-  for z, rows in @densities {
-    for y, row in rows {
-      for x, density in row {
-        if @bone_low <= density <= @bone_high { cells.push(Cell { x, y, z }) }
-      }
-    }
-  }
-
-  cells
-}
-
-fn Block.depth(self, cell: Cell) -> Int {
-  air = @max_air else return cell.z
-  cell.z - (@densities.find_where(rows => rows[cell.y][cell.x] > air) else panic("bone isn't air"))
-}
-
-fn nearest_tenths(nm: Int) -> Int { (nm + 50_000) / 100_000 }
-
-fn tenths_text(tenths: Int) -> Text { "{tenths / 10}.{tenths % 10}" }
-
-// It's the nearest tenth, unless that promises more rock than there is.
-fn depth_text(nm: Int) -> Text {
-  nearest = nearest_tenths(nm)
-  tenths_text(if nearest * 100_000 > nm { nearest - 1 } else { nearest })
-}
-
-fn Block.describe(self, cells: [Cell]) -> Text {
-  axes = [cells.map(cell => cell.x), cells.map(cell => cell.y), cells.map(cell => cell.z)]
-  box = axes[..].map(axis => "{lowest(axis)}..{highest(axis)}")
-  center = axes[..].map(axis => {
-    hundredths = (200 * axis.sum() + axis.size) / (2 * axis.size)
-    "{hundredths / 100}.{(hundredths % 100).zero_pad(2)}"
-  })
-
-  depth = lowest(cells.map(cell => @depth(cell)))
-  in_cells =
-    "volume={cells.size} x={box[0]} y={box[1]} z={box[2]} center={center.join(",")} depth={depth}"
-  edges = @cell_nm else return in_cells
-  size = List.filled_by(3, at => tenths_text(nearest_tenths(Set.of(axes[at]).size * edges[at])))
-  "{in_cells} size_mm={size.join(",")} depth_mm={depth_text(depth * edges[2])}"
-}
-
-// The entry of the square that begins at (left, front), from every pair of a column and a cell.
-fn Block.entry(self, left: Int, front: Int, side: Int, pieces: [List<Cell>]) -> Text {
-  margin = @margin else 0
-  var has_surface = false, allowances = List<(Int, Int)>()
-  for y in front..min(front + side, @height) {
-    for x in left..min(left + side, @width) {
-      top = @densities.find_where(rows => rows[y][x] > (@max_air else -1)) else continue
-      has_surface = true
-      for at, cells in pieces {
-        for cell in cells {
-          if (cell.x - x).abs() <= margin and (cell.y - y).abs() <= margin {
-            allowances.push((cell.z - margin - top, at + 1))
-          }
-        }
-      }
-    }
-  }
-
-  if not has_surface { return "." }
-  (least, id) = allowances.min() else return "-"
-  edges = @cell_nm else return "{max(least, 0)}:{id}"
-  "{depth_text(max(least, 0) * edges[2])}:{id}"
-}
-
-fn Block.map_lines(self, pieces: [List<Cell>]) -> Text {
-  side = @map else return ""
-  var lines = ""
-  for y in 0..@height by side {
-    lines.add("map y={y}..{min(y + side - 1, @height - 1)}")
-    for x in 0..@width by side { lines.add(" {@entry(x, y, side, pieces)}") }
-    lines.add("\n")
-  }
-
-  lines
-}
-
-pub fn Block.expected_reply(self) -> Text { @expected_replies().join("") }
-
-// The reply to each of `requests`.
-pub fn Block.expected_replies(self) -> List<Text> {
-  min_volume = @min_volume else 8
-  bone = @bone()
-  regions = flood_fill.regions_of(bone)
-  pieces = regions.filter(cells => cells.size >= min_volume)
-  specks = regions.filter(cells => cells.size < min_volume)
-  var replies: List<Text> = ["ready\n"]
-  for z in 0..=@densities.size {
-    var reply = ""
-    for at, cells in pieces {
-      if flood_fill.last_slice(cells) == z - 1 {
-        reply.add("piece id={at + 1} {@describe(cells)}\n")
-      }
-    }
-
-    if z < @densities.size {
-      open = flood_fill.regions_of(bone.filter(cell => cell.z <= z))
-        .count(cells => flood_fill.last_slice(cells) == z)
-      reply.add("ok z={z} open={open}\n")
-    } else {
-      reply.add(@map_lines(pieces))
-      reply.add("done slices={z} bone_cells={bone.size}")
-      reply.add(" pieces={pieces.size} piece_cells={pieces.sum(cells => cells.size)}")
-      reply.add(" specks={specks.size} speck_cells={specks.sum(cells => cells.size)}\n")
-    }
-
-    replies.push(reply)
-  }
-
-  replies
 }

@@ -2,7 +2,9 @@
 import tasks
 import server/scenarios { checkpoint, close, send_sigterm, wait, write_bytes }
 import ./blocks { buried_block, small_block, varied_block }
+import ./model { expected_replies, expected_reply }
 import ./protocol { Format }
+import ./requests { requests_for, whole_request }
 
 fn with_server(scenario: fn()) {
   scenarios.run(main, settings: ["--listen", "127.0.0.1:8090"], scenario)
@@ -420,8 +422,8 @@ test "every reply to a random block agrees with a flood fill, in each format" wi
   with_server(() => {
     for seed in 0..100 {
       block = small_block(u32(seed))
-      expected = block.expected_reply()
-      for format in Format.all { expect send("a", block.request(format)) == expected }
+      expected = expected_reply(block)
+      for format in Format.all { expect send("a", whole_request(block, format)) == expected }
     }
   })
 }
@@ -431,7 +433,7 @@ test "so does every reply to a wide block, with any settings and densities" (see
   with_server(() => {
     for format in Format.all {
       block = varied_block(seed, format, max_side: 40)
-      expect send("a", block.request(format)) == block.expected_reply()
+      expect send("a", whole_request(block, format)) == expected_reply(block)
     }
   })
 }
@@ -445,8 +447,8 @@ test "clients with different settings each get just the replies that they would 
       for turn in 0..2 {
         format = Format.all[(client + turn) % Format.all.size]
         block = varied_block(seed +% u32(2 * client + turn), format, max_side: 8)
-        replies = block.requests(format).map(request => send("client-{client}", request))
-        expect replies == block.expected_replies()
+        replies = requests_for(block, format).map(request => send("client-{client}", request))
+        expect replies == expected_replies(block)
       }
     }))
   })
@@ -456,8 +458,8 @@ test "a client that goes wrong between another's slices doesn't change its repli
     with scenarios {
   with_server(() => {
     block = varied_block(seed, :text, max_side: 8)
-    requests = block.requests(:text)
-    for at, expected in block.expected_replies() {
+    requests = requests_for(block, :text)
+    for at, expected in expected_replies(block) {
       // This one has the same settings, and is left with open regions.
       rival = "rival-{at}"
       _ = send(rival, concat([requests[0], requests[1]]))
@@ -479,7 +481,7 @@ test "a random block's map agrees with trying every column against every cell" w
     for seed in 0..300 {
       for plain in [small_block(u32(seed)), buried_block(u32(seed))] {
         block = plain.with_map(u32(seed))
-        expect send("a", block.request(:u8)) == block.expected_reply()
+        expect send("a", whole_request(block, :u8)) == expected_reply(block)
       }
     }
   })
@@ -489,10 +491,10 @@ test "so does a wide block's, and asking for it changes no other line" (seed: u3
   with_server(() => {
     block = varied_block(seed, :u16le, max_side: 40)
     mapped = block.with_map(seed)
-    reply = send("a", mapped.request(:u16le))
-    expect reply == mapped.expected_reply()
+    reply = send("a", whole_request(mapped, :u16le))
+    expect reply == expected_reply(mapped)
     expect reply.lines().filter(line => not line.starts_with("map "))
-      == send("a", block.request(:u16le)).lines()
+      == send("a", whole_request(block, :u16le)).lines()
   })
 }
 
@@ -501,8 +503,8 @@ test "clients that ask for maps at once each get their own" (seed: u32) with sce
     _ = simulate(only: [], () => tasks.map_index(3, client => {
       own_seed = seed +% u32(client)
       block = varied_block(own_seed, :u8, max_side: 8).with_map(own_seed)
-      replies = block.requests(:u8).map(request => send("client-{client}", request))
-      expect replies == block.expected_replies()
+      replies = requests_for(block, :u8).map(request => send("client-{client}", request))
+      expect replies == expected_replies(block)
     }))
   })
 }
@@ -514,7 +516,7 @@ test "a random block's millimetres agree with the model's, with a map or without
     for seed in 0..100 {
       for plain in [small_block(u32(seed)), buried_block(u32(seed)).with_map(u32(seed))] {
         block = plain.with_cell_size(u32(seed))
-        expect send("a", block.request(:u8)) == block.expected_reply()
+        expect send("a", whole_request(block, :u8)) == expected_reply(block)
       }
     }
   })
@@ -528,8 +530,8 @@ test "clients that scan at once each get their own units, which last for one sca
       plain = varied_block(own_seed, :u8, max_side: 8).with_map(own_seed)
       for turn in 0..2 {
         block = if (client + turn) % 2 == 0 { plain.with_cell_size(own_seed) } else { plain }
-        replies = block.requests(:u8).map(request => send("client-{client}", request))
-        expect replies == block.expected_replies()
+        replies = requests_for(block, :u8).map(request => send("client-{client}", request))
+        expect replies == expected_replies(block)
       }
     }))
   })
