@@ -1,7 +1,7 @@
 // These tests run the real main on a simulated network and clock.
 import tasks
 import server/scenarios { checkpoint, close, send_sigterm, wait, write_bytes }
-import ./blocks { buried_block, small_block, varied_block }
+import ./blocks { Block, buried_block, small_block, varied_block }
 import ./model { expected_replies, expected_reply }
 import ./protocol { Format }
 import ./requests { requests_for, whole_request }
@@ -23,6 +23,8 @@ fn send_last(connection: Str, bytes: [u8]) -> Text {
 }
 
 const small_scan = "scan width=3 height=1 bone=5..9 min_volume=2\n"
+
+// ## Scans and their slices
 
 test "a piece is reported by the first slice that doesn't continue it" with scenarios {
   with_server(() => {
@@ -128,19 +130,7 @@ test "a raw slice that doesn't give its size is refused, and ends no piece" with
   })
 }
 
-// `simulate` runs this many times, with the server's tasks in different orders.
-test "clients that scan at once each get their own pieces" with scenarios {
-  with_server(() => {
-    replies = simulate(only: [], () => tasks.map_index(3, client => {
-      name = "client-{client}"
-      _ = send(name, small_scan)
-      for _ in 0..client + 2 { _ = send(name, "slice\n5 1 1\n") }
-      send(name, "end\n")
-    }))
-
-    for client, reply in replies { expect reply.starts_with("piece id=1 volume={client + 2} ") }
-  })
-}
+// ## How a connection ends
 
 test "a command that's unknown or out of turn closes the connection" with scenarios {
   with_server(() => {
@@ -416,7 +406,7 @@ test "a depth is never more than the rock that's there" with scenarios {
   })
 }
 
-// ## Whole scans, compared with a flood fill
+// ## Random blocks, compared with the model
 
 test "every reply to a random block agrees with a flood fill, in each format" with scenarios {
   with_server(() => {
@@ -437,44 +427,6 @@ test "so does every reply to a wide block, with any settings and densities" (see
     }
   })
 }
-
-// The clients take turns slice by slice, and `simulate` varies the order. Each scans one block
-// after another, so scans also begin and end while others are open.
-test "clients with different settings each get just the replies that they would alone" (seed: u32)
-    with scenarios {
-  with_server(() => {
-    _ = simulate(only: [], () => tasks.map_index(4, client => {
-      for turn in 0..2 {
-        format = Format.all[(client + turn) % Format.all.size]
-        block = varied_block(seed +% u32(2 * client + turn), format, max_side: 8)
-        replies = requests_for(block, format).map(request => send("client-{client}", request))
-        expect replies == expected_replies(block)
-      }
-    }))
-  })
-}
-
-test "a client that goes wrong between another's slices doesn't change its replies" (seed: u32)
-    with scenarios {
-  with_server(() => {
-    block = varied_block(seed, :text, max_side: 8)
-    requests = requests_for(block, :text)
-    for at, expected in expected_replies(block) {
-      // This one has the same settings, and is left with open regions.
-      rival = "rival-{at}"
-      _ = send(rival, concat([requests[0], requests[1]]))
-      match at % 3 {
-        0 => expect send_last(rival, "slice\nrubble\n").starts_with("error bad_slice ")
-        1 => close(rival)
-        else => expect send(rival, "slice\n") == ""
-      }
-
-      expect send("a", requests[at]) == expected
-    }
-  })
-}
-
-// ## Maps of whole scans
 
 test "a random block's map agrees with trying every column against every cell" with scenarios {
   with_server(() => {
@@ -498,19 +450,6 @@ test "so does a wide block's, and asking for it changes no other line" (seed: u3
   })
 }
 
-test "clients that ask for maps at once each get their own" (seed: u32) with scenarios {
-  with_server(() => {
-    _ = simulate(only: [], () => tasks.map_index(3, client => {
-      own_seed = seed +% u32(client)
-      block = varied_block(own_seed, :u8, max_side: 8).with_map(own_seed)
-      replies = requests_for(block, :u8).map(request => send("client-{client}", request))
-      expect replies == expected_replies(block)
-    }))
-  })
-}
-
-// ## Whole scans in millimetres
-
 test "a random block's millimetres agree with the model's, with a map or without" with scenarios {
   with_server(() => {
     for seed in 0..100 {
@@ -522,17 +461,78 @@ test "a random block's millimetres agree with the model's, with a map or without
   })
 }
 
+// ## Clients at the same time
+
+// `simulate` runs this many times, with the server's tasks in different orders.
+test "clients that scan at once each get their own pieces" with scenarios {
+  with_server(() => {
+    replies = simulate(only: [], () => tasks.map_index(3, client => {
+      name = "client-{client}"
+      _ = send(name, small_scan)
+      for _ in 0..client + 2 { _ = send(name, "slice\n5 1 1\n") }
+      send(name, "end\n")
+    }))
+
+    for client, reply in replies { expect reply.starts_with("piece id=1 volume={client + 2} ") }
+  })
+}
+
+// The clients take turns slice by slice, and `simulate` varies the order. Each scans its blocks one
+// after another, so scans also begin and end while others are open.
+fn expect_replies_as_if_alone(clients: [List<(Block, Format)>]) {
+  _ = simulate(only: [], () => tasks.map_index(clients.size, client => {
+    for (block, format) in clients[client] {
+      replies = requests_for(block, format).map(request => send("client-{client}", request))
+      expect replies == expected_replies(block)
+    }
+  }))
+}
+
+test "clients with different settings each get just the replies that they would alone" (seed: u32)
+    with scenarios {
+  clients = List.filled_by(4, client => List.filled_by(2, turn => {
+    format = Format.all[(client + turn) % Format.all.size]
+    (varied_block(seed +% u32(2 * client + turn), format, max_side: 8), format)
+  }))
+
+  with_server(() => expect_replies_as_if_alone(clients))
+}
+
+fn mapped_block(seed: u32) -> Block { varied_block(seed, :u8, max_side: 8).with_map(seed) }
+
+test "clients that ask for maps at once each get their own" (seed: u32) with scenarios {
+  clients: List<List<(Block, Format)>> =
+    List.filled_by(3, client => [(mapped_block(seed +% u32(client)), Format.u8)])
+  with_server(() => expect_replies_as_if_alone(clients))
+}
+
 test "clients that scan at once each get their own units, which last for one scan" (seed: u32)
     with scenarios {
+  clients = List.filled_by(3, client => List.filled_by(2, turn => {
+    own_seed = seed +% u32(client)
+    plain = mapped_block(own_seed)
+    (if (client + turn) % 2 == 0 { plain.with_cell_size(own_seed) } else { plain }, Format.u8)
+  }))
+
+  with_server(() => expect_replies_as_if_alone(clients))
+}
+
+test "a client that goes wrong between another's slices doesn't change its replies" (seed: u32)
+    with scenarios {
   with_server(() => {
-    _ = simulate(only: [], () => tasks.map_index(3, client => {
-      own_seed = seed +% u32(client)
-      plain = varied_block(own_seed, :u8, max_side: 8).with_map(own_seed)
-      for turn in 0..2 {
-        block = if (client + turn) % 2 == 0 { plain.with_cell_size(own_seed) } else { plain }
-        replies = requests_for(block, :u8).map(request => send("client-{client}", request))
-        expect replies == expected_replies(block)
+    block = varied_block(seed, :text, max_side: 8)
+    requests = requests_for(block, :text)
+    for at, expected in expected_replies(block) {
+      // This one has the same settings, and is left with open regions.
+      rival = "rival-{at}"
+      _ = send(rival, concat([requests[0], requests[1]]))
+      match at % 3 {
+        0 => expect send_last(rival, "slice\nrubble\n").starts_with("error bad_slice ")
+        1 => close(rival)
+        else => expect send(rival, "slice\n") == ""
       }
-    }))
+
+      expect send("a", requests[at]) == expected
+    }
   })
 }

@@ -1,6 +1,7 @@
 import random
-import ./flood_fill { Cell }
+import ./flood_fill
 import ./measurements { Extent }
+import ./slices { bone_cells, random_slices }
 
 // Returns the regions that each slice ends, and then those that the end of the scan does.
 fn follow(grid: Grid, slices: [List<Bool>]) -> List<List<Region>> {
@@ -56,17 +57,8 @@ fn extent_of(coordinates: [Int]) -> Extent {
 }
 
 fn expect_same_as_flood_fill(grid: Grid, slices: [List<Bool>]) {
-  var bone = List<Cell>()
-  for z, is_bone in slices {
-    for y in 0..grid.height {
-      for x in 0..grid.width {
-        if is_bone[y * grid.width + x] { bone.push(Cell { x, y, z }) }
-      }
-    }
-  }
-
   var expected = List.filled(slices.size + 1, List<Region>())
-  for cells in flood_fill.regions_of(bone) {
+  for cells in flood_fill.regions_of(bone_cells(grid, slices)) {
     expected[flood_fill.last_slice(cells) + 1].push(Region {
       volume: cells.size,
       x: extent_of(cells.map(cell => cell.x)),
@@ -95,9 +87,6 @@ test "random blocks agree with a flood fill" (seed: u32) {
   var rng = random.new(seed)
   grid = Grid { width: 1 + rng.below(10), height: 1 + rng.below(10) }
   percent = 10 + rng.below(60)  // Regions are most tangled when about a third of the block is bone.
-  slices = List.filled_by(rng.below(12), _ => {
-    List.filled_by(grid.cell_count(), _ => rng.below(100) < percent)
-  })
-
-  expect_same_as_flood_fill(grid, slices)
+  slice_count = rng.below(12)
+  expect_same_as_flood_fill(grid, random_slices(edit rng, grid, slice_count, percent))
 }

@@ -1,6 +1,7 @@
 import random
-import ./flood_fill { Cell }
+import ./flood_fill
 import ./regions { Slice }
+import ./slices { bone_cells, random_slices }
 import ./surface { Surface }
 
 // It also checks that no column ever has more candidates than there's room for.
@@ -52,21 +53,12 @@ test "random blocks agree with a flood fill" (seed: u32) {
   grid = Grid { width: 1 + rng.below(8), height: 1 + rng.below(8) }
   percent = 10 + rng.below(50)
   min_volume = 1 + rng.below(if rng.chance(0.5) { 10 } else { 100 })
-  slices = List.filled_by(rng.below(40), _ => {
-    List.filled_by(grid.cell_count(), _ => rng.below(100) < percent)
-  })
-
-  var bone = List<Cell>()
-  for z, is_bone in slices {
-    for at in 0..is_bone.size {
-      if is_bone[at] {
-        bone.push(Cell { x: at % grid.width, y: at / grid.width, z })
-      }
-    }
-  }
+  slice_count = rng.below(40)
+  slices = random_slices(edit rng, grid, slice_count, percent)
+  pieces = flood_fill.regions_of(bone_cells(grid, slices)).filter(cells => cells.size >= min_volume)
 
   var expected = List<Mark?>.filled(grid.cell_count(), none)
-  for at, cells in flood_fill.regions_of(bone).filter(region => region.size >= min_volume) {
+  for at, cells in pieces {
     for cell in cells {
       edit mark = expected[cell.y * grid.width + cell.x]
       if cell.z < (mark?.z else slices.size) { mark = Mark { z: cell.z, id: at + 1 } }
