@@ -8,7 +8,7 @@ import time
 from pathlib import Path
 
 sys.path.append(str(Path(__file__).parent.parent / "test"))
-from harness import ENDINGS, begin_unread_scan, connect, one_checkerboard, server
+from harness import ENDINGS, begin_unread_scan, connect, finish_unread_scan, one_checkerboard, server
 
 
 def steady_reader_gets_every_piece():
@@ -30,5 +30,4 @@ with server(memory="8G"):
     steady_reader_gets_every_piece()
     time.sleep(read_at - time.monotonic())
     for connection, last_line in late_readers:
-        lines = connection.makefile().read().splitlines()
-        assert sum(line.startswith("piece ") for line in lines) == 800 and lines[-1].startswith(last_line), lines[-1]
+        finish_unread_scan(connection, last_line)

@@ -4,6 +4,7 @@ import os
 import socket
 import subprocess
 import threading
+import time
 
 PORT = int(os.environ["PORT"])
 
@@ -28,27 +29,68 @@ def connect(source="127.0.0.1"):
     return socket.create_connection(("127.0.0.1", PORT), 120, (source, 0))
 
 
-def scan(settings, slices):
-    """Streams a whole scan, and returns the lines of the replies."""
-    requests = (raw_slice(densities) if "format=u" in settings else b"slice\n" + densities for densities in slices)
-    return talk([f"scan {settings}\n".encode(), *requests, b"end\n"])
+def read_lines(replies, until=None, pause=0, may_reset=False):
+    """Returns the lines that arrive, without their line endings, which each must have.
+
+    It reads to the end of the connection, or to a line that begins with `until`. It pauses for
+    `pause` seconds after each hundred lines. A reset is an error, unless `may_reset` is set.
+    """
+    lines = []
+    try:
+        for line in replies:
+            assert line.endswith("\n"), line[-100:]
+            lines.append(line[:-1])
+            if until and line.startswith(until):
+                break
+            if pause and len(lines) % 100 == 0:
+                time.sleep(pause)
+    except ConnectionResetError:
+        if not may_reset:
+            raise
+    return lines
+
+
+def talk(requests, ends_input=True, **reading):
+    """Sends the requests on a new connection, while it reads the replies by `read_lines`."""
+    with connect() as connection:
+
+        def write():
+            # The server may close the connection first, and then its replies show why.
+            with contextlib.suppress(OSError):
+                for request in requests:
+                    connection.sendall(request)
+                if ends_input:
+                    connection.shutdown(socket.SHUT_WR)
+
+        threading.Thread(target=write, daemon=True).start()
+        return read_lines(connection.makefile(), **reading)
 
 
 def raw_slice(densities):
     return b"slice bytes=%d\n" % len(densities) + densities
 
 
-def talk(requests):
-    """Sends the requests and ends the input, while it reads the replies. It returns their lines."""
-    with connect() as connection:
+def scan_requests(settings, slices, format="u8"):
+    """All the requests of a scan. Each of `slices` is already written in that format."""
+    requests = (b"slice\n" + densities if format == "text" else raw_slice(densities) for densities in slices)
+    return [f"scan {settings} format={format}\n".encode(), *requests, b"end\n"]
 
-        def write():
-            for request in requests:
-                connection.sendall(request)
-            connection.shutdown(socket.SHUT_WR)
 
-        threading.Thread(target=write, daemon=True).start()
-        return connection.makefile().read().splitlines()
+def scan(settings, slices, format="u8"):
+    """Streams a whole scan, and returns the lines of the replies."""
+    return talk(scan_requests(settings, slices, format))
+
+
+def begin(connection, settings):
+    """Asks to begin a scan, and returns the line that answers that."""
+    connection.sendall(f"scan {settings}\n".encode())
+    return connection.makefile().readline()
+
+
+def map_of(lines):
+    """Returns the entries of each row of the map of a scan that was completed."""
+    assert lines[-1].startswith("done "), lines[-1]
+    return [line.split(" ")[2:] for line in lines if line.startswith("map ")]
 
 
 def checkerboards(side):
@@ -82,3 +124,9 @@ def begin_unread_scan(last_input):
     connection.sendall(one_checkerboard(40) + last_input)
     connection.shutdown(socket.SHUT_WR)
     return connection
+
+
+def finish_unread_scan(connection, last_line):
+    """Reads at last, and checks that every piece arrives, and then a line that begins with `last_line`."""
+    lines = read_lines(connection.makefile())
+    assert sum(line.startswith("piece ") for line in lines) == 800 and lines[-1].startswith(last_line), lines[-1]

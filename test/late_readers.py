@@ -7,7 +7,7 @@ import contextlib
 import os
 import time
 
-from harness import ENDINGS, begin_unread_scan, connect, server
+from harness import ENDINGS, begin, begin_unread_scan, connect, finish_unread_scan, server
 
 
 def open_files(process):
@@ -23,8 +23,7 @@ def becomes_true(test):
 
 with server(memory="1G") as process, contextlib.ExitStack() as stack:
     with connect() as first:
-        first.sendall(b"scan width=1 height=1 bone=1..1\n")
-        assert first.makefile().readline() == "ready\n"
+        assert begin(first, "width=1 height=1 bone=1..1") == "ready\n"
         time.sleep(1)
         at_rest = open_files(process) - 1
 
@@ -35,8 +34,7 @@ with server(memory="1G") as process, contextlib.ExitStack() as stack:
     assert open_files(process) == at_rest + 3 * len(ENDINGS), open_files(process) - at_rest
 
     for connection, (_, last_line) in zip(readers, ENDINGS):
-        lines = connection.makefile().read().splitlines()
-        assert sum(line.startswith("piece ") for line in lines) == 800 and lines[-1].startswith(last_line), lines[-1]
+        finish_unread_scan(connection, last_line)
     for connection in readers + leavers:
         connection.close()
     assert becomes_true(lambda: open_files(process) == at_rest + len(stayers)), open_files(process) - at_rest

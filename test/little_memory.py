@@ -1,51 +1,31 @@
 #!/usr/bin/env python3
 """Checks that a scan that's too large for the built server's memory is told so."""
-import contextlib
 import random
 import re
-import threading
-import time
 
-from harness import checkerboards, connect, raw_slice, server, talk
+from harness import checkerboards, scan_requests, server, talk
 
-TOO_LARGE = re.compile(r"error too_large raise STET_MEMORY to at least (\d+M) for this scan\n")
-OUT_OF_MEMORY = "error out_of_memory raise STET_MEMORY, and begin the scan again\n"
+TOO_LARGE = re.compile(r"error too_large raise STET_MEMORY to at least (\d+M) for this scan")
+OUT_OF_MEMORY = "error out_of_memory raise STET_MEMORY, and begin the scan again"
 
 
-def replies_to(settings, slices, pause=0):
-    """Streams a raw scan, and returns the lines that arrive, even if the connection is then reset.
-
-    It pauses for that many seconds after each hundred lines.
-    """
-    with connect() as connection:
-
-        def write():
-            with contextlib.suppress(OSError):
-                connection.sendall(b"".join([f"scan {settings}\n".encode(), *map(raw_slice, slices), b"end\n"]))
-
-        threading.Thread(target=write, daemon=True).start()
-        lines = []
-        with contextlib.suppress(ConnectionResetError):
-            for line in connection.makefile():
-                lines.append(line)
-                if line.startswith("done "):
-                    break
-                if len(lines) % 100 == 0:
-                    time.sleep(pause)
-        return lines
+def scan_and_stay(settings, slices, format="u8", pause=0):
+    """Sends a scan in one write, and keeps its input open. One that runs out of memory ends in a reset."""
+    request = b"".join(scan_requests(settings, slices, format))
+    return talk([request], ends_input=False, until="done ", pause=pause, may_reset=True)
 
 
 def largest_map_is_refused_or_finished():
-    settings = "width=4096 height=4096 bone=8..10 format=u8 max_air=1 min_volume=1 map=1 margin=100"
+    settings = "width=4096 height=4096 bone=8..10 max_air=1 min_volume=1 map=1 margin=100"
     rock = b"\4" * (4096 * 4096)
     slices = [rock, b"\x09" + rock[1:], rock]
     for memory in ["800M", "900M", "950M"]:
         with server(memory):
-            lines = replies_to(settings, slices)
+            lines = scan_and_stay(settings, slices)
             assert len(lines) == 1 and TOO_LARGE.fullmatch(lines[0]), lines[-1:]
     with server("2G"):
-        lines = replies_to(settings, slices)
-        assert lines[-1] == "done slices=3 bone_cells=1 pieces=1 piece_cells=1 specks=0 speck_cells=0\n", lines[-1]
+        lines = scan_and_stay(settings, slices)
+        assert lines[-1] == "done slices=3 bone_cells=1 pieces=1 piece_cells=1 specks=0 speck_cells=0", lines[-1]
 
 
 def too_large_comes_after_earlier_replies_and_bad_settings():
@@ -71,10 +51,10 @@ def too_large_comes_after_earlier_replies_and_bad_settings():
 
 def scan_that_runs_out_is_told():
     with server("1G"):
-        lines = replies_to("width=4096 height=4096 bone=1..1 format=u8", checkerboards(4096)[:1] * 2)
-        assert lines == ["ready\n", "ok z=0 open=8388608\n", OUT_OF_MEMORY], lines
-        lines = replies_to("width=1 height=1 bone=1..1 format=u8", [b"\1"])
-        assert lines[-1] == "done slices=1 bone_cells=1 pieces=0 piece_cells=0 specks=1 speck_cells=1\n", lines
+        lines = scan_and_stay("width=4096 height=4096 bone=1..1", checkerboards(4096)[:1] * 2)
+        assert lines == ["ready", "ok z=0 open=8388608", OUT_OF_MEMORY], lines
+        lines = scan_and_stay("width=1 height=1 bone=1..1", [b"\1"])
+        assert lines[-1] == "done slices=1 bone_cells=1 pieces=0 piece_cells=0 specks=1 speck_cells=1", lines
 
 
 def plain_rock_finishes_in_the_memory_that_it_asks_for():
@@ -83,13 +63,13 @@ def plain_rock_finishes_in_the_memory_that_it_asks_for():
         # These are all too large for 16M, which is the least that a server can have.
         width, height = rng.sample([rng.randint(1000, 4096), rng.randint(1000, 1500)], 2)
         format, cell = rng.choice([("u8", b"\4"), ("u16le", b"\4\0")])
-        settings = f"width={width} height={height} bone=8..10 max_air=1 format={format} {map_settings}"
+        settings = f"width={width} height={height} bone=8..10 max_air=1 {map_settings}"
         with server("16M"):
-            lines = replies_to(settings, [])
+            lines = scan_and_stay(settings, [], format)
         assert lines and (hint := TOO_LARGE.fullmatch(lines[0])), (settings, lines[:1])
         with server(hint[1]):
             for _ in range(2):
-                lines = replies_to(settings, [cell * (width * height)] * 3)
+                lines = scan_and_stay(settings, [cell * (width * height)] * 3, format)
                 assert lines[-1].startswith("done slices=3 "), (settings, hint[1], lines[-1])
 
 
@@ -98,18 +78,18 @@ def wherever_memory_runs_out_a_reader_gets_right_lines_and_then_the_reason():
     first, second = checkerboards(300)
     rock = bytes(len(first))
     slices = [first[:9000] + rock[9000:], rock, first, second, first]
-    settings = "width=300 height=300 bone=1..1 min_volume=1 format=u8 max_air=0 map=1"
+    settings = "width=300 height=300 bone=1..1 min_volume=1 max_air=0 map=1"
     with server("1G"):
-        whole = replies_to(settings, slices)
+        whole = scan_and_stay(settings, slices)
     assert whole[-1].startswith("done "), whole[-1]
     stops = 0
     for megabytes in range(16, 32, 2):
         with server(f"{megabytes}M"):
             for pause in [0, 0.03] if megabytes == 16 else [0]:
-                lines = replies_to(settings, slices, pause)
+                lines = scan_and_stay(settings, slices, pause=pause)
                 if lines != whole:
                     assert lines[-1:] == [OUT_OF_MEMORY], (megabytes, pause, lines[-1:])
-                    assert lines[:-1] == whole[: len(lines) - 1] and "ok z=1 open=0\n" in lines, (megabytes, pause)
+                    assert lines[:-1] == whole[: len(lines) - 1] and "ok z=1 open=0" in lines, (megabytes, pause)
                     stops += 1
     assert stops >= 2, stops
 

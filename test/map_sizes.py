@@ -2,13 +2,7 @@
 """Tries maps on the built server, at real sizes and with little memory."""
 import time
 
-from harness import checkerboards, connect, raw_slice, scan, server, talk
-
-
-def map_of(lines):
-    """Returns the entries of each row of a scan that was completed."""
-    assert lines[-1].startswith("done "), lines[-1]
-    return [line.split(" ")[2:] for line in lines if line.startswith("map ")]
+from harness import begin, checkerboards, connect, map_of, raw_slice, scan, server, talk
 
 
 def finest_map_with_the_widest_margin():
@@ -18,7 +12,7 @@ def finest_map_with_the_widest_margin():
     top[2000 * side + 1000] = top[-1] = 1
     began = time.monotonic()
     lines = scan(
-        "width=4096 height=4096 bone=1..1 min_volume=1 format=u8 max_air=none map=1 margin=100",
+        "width=4096 height=4096 bone=1..1 min_volume=1 max_air=none map=1 margin=100",
         [bytes(top), bytes(side * side), b"\1" * (side * side)],
     )
     took = time.monotonic() - began
@@ -53,7 +47,7 @@ def last_slice_is_answered_before_the_map_is_drawn():
 
 def deepest_piece():
     slices = [b"\0\1"] * 499_999 + [b"\1\0"]
-    lines = scan("width=2 height=1 bone=1..1 min_volume=1 format=u8 max_air=none map=1", slices)
+    lines = scan("width=2 height=1 bone=1..1 min_volume=1 max_air=none map=1", slices)
     assert map_of(lines) == [["499999:2", "0:1"]], lines[-2:]
 
 
@@ -69,17 +63,17 @@ def scan_that_is_broken_off():
 
 def memory_does_not_grow_with_the_slices():
     # There are 39 million specks.
-    settings = "width=256 height=256 bone=1..1 format=u8 max_air=none map=256"
+    settings = "width=256 height=256 bone=1..1 max_air=none map=256"
     assert map_of(scan(settings, checkerboards(256) * 600)) == [["-"]]
     # One region stays open, and comes back to each column 600 times.
     assert map_of(scan(settings, [b"\1" + bytes(65_535), b"\1" * 65_536] * 600)) == [["0:1"]]
     # Two million pieces end.
-    lines = scan("width=8 height=1 bone=1..1 min_volume=1 format=u8 max_air=none map=4", [b"\1\0" * 4, b"\0\1" * 4] * 250_000)
+    lines = scan("width=8 height=1 bone=1..1 min_volume=1 max_air=none map=4", [b"\1\0" * 4, b"\0\1" * 4] * 250_000)
     assert map_of(lines) == [["0:1", "0:3"]]
 
 
 def most_pieces_fit_in_their_room():
-    lines = scan("width=1026 height=1026 bone=1..1 min_volume=1 format=u8 max_air=none map=1", checkerboards(1026))
+    lines = scan("width=1026 height=1026 bone=1..1 min_volume=1 max_air=none map=1", checkerboards(1026))
     assert map_of(lines)[-1][-2:] == ["1:1052676", "0:526338"]
 
 
@@ -89,20 +83,17 @@ def staircases_fit_in_their_room():
     def stairs(z):
         return (bytes((x - z) % 3 < 2 for x in range(400)) + bytes(400)) * 200
 
-    settings = "width=400 height=400 bone=1..1 min_volume=100 format=u8 max_air=none map=400"
+    settings = "width=400 height=400 bone=1..1 min_volume=100 max_air=none map=400"
     assert map_of(scan(settings, map(stairs, range(49)))) == [["-"]]
     assert map_of(scan(settings, map(stairs, range(50)))) == [["0:1"]]
 
 
 def room_is_set_aside_for_the_map():
-    def begin(connection, settings):
-        connection.sendall(f"scan width=280 height=280 bone=1..1 min_volume=100 {settings}\n".encode())
-        return connection.makefile().readline()
-
+    settings = "width=280 height=280 bone=1..1 min_volume=100"
     with connect() as first, connect() as second, connect() as third:
-        assert begin(first, "") == "ready\n"
-        assert begin(second, "max_air=none map=1") == "error busy the server has no room, so try later\n"
-        assert begin(third, "") == "ready\n"
+        assert begin(first, settings) == "ready\n"
+        assert begin(second, f"{settings} max_air=none map=1") == "error busy the server has no room, so try later\n"
+        assert begin(third, settings) == "ready\n"
 
 
 with server(memory="4G"):

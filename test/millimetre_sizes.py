@@ -10,7 +10,7 @@ def longest_and_deepest_pieces():
         ("9.999999", "4999999.5", "4999989.5", "10.0"),
         ("0.000001", "0.5", "0.4", "0.0"),  # That depth is 0.499999.
     ]:
-        lines = scan(f"width=3 height=1 bone=1..1 min_volume=1 format=u8 max_air=none map=1 cell_mm={edge}", slices)
+        lines = scan(f"width=3 height=1 bone=1..1 min_volume=1 max_air=none map=1 cell_mm={edge}", slices)
         assert lines[-4].endswith(f" depth=499999 size_mm={width},{width},{width} depth_mm={depth}"), lines[-4:]
         assert lines[-3].endswith(f" depth=0 size_mm={width},{width},{length} depth_mm=0.0"), lines[-4:]
         assert lines[-2] == f"map y=0..0 {depth}:1 - 0.0:2", lines[-4:]
@@ -19,7 +19,7 @@ def longest_and_deepest_pieces():
 def widest_piece_and_finest_map():
     side = 4096
     lines = scan(
-        "width=4096 height=4096 bone=1..1 format=u8 max_air=none map=1 cell_mm=10,0.02734,9.999999",
+        "width=4096 height=4096 bone=1..1 max_air=none map=1 cell_mm=10,0.02734,9.999999",
         [bytes(side * side), b"\1" * (side * side)],
     )
     assert lines[3].endswith(" depth=1 size_mm=40960.0,112.0,10.0 depth_mm=9.9"), lines[3]

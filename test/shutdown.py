@@ -4,24 +4,13 @@ import contextlib
 import os
 import time
 from concurrent.futures import ThreadPoolExecutor
-from itertools import takewhile
 
-from harness import connect, raw_slice, server
+from harness import connect, raw_slice, read_lines, server
 
 GOODBYE = "error shutdown the server is stopping"
 GRACE = 3  # The seconds that a connection gets after SIGTERM, before it's canceled.
 DEADLINE = 4.5  # The seconds that the whole shutdown may take.
 MAX_WAIT = 1  # The seconds that one client's map may keep another waiting.
-
-
-def last_lines(replies):
-    lines = []
-    try:
-        for line in replies:
-            lines.append(line.removesuffix("\n"))
-    except ConnectionResetError:
-        lines.append("(reset)")
-    return lines
 
 
 def shutdown_during_a_large_slice():
@@ -33,7 +22,7 @@ def shutdown_during_a_large_slice():
         process.terminate()
         time.sleep(GRACE - 0.1)
         connection.sendall(b"\1")
-        lines = last_lines(replies)
+        lines = read_lines(replies)
         assert lines in ([GOODBYE], ["ok z=0 open=1", GOODBYE]), lines
         process.wait(20)
 
@@ -67,7 +56,7 @@ def shutdown_with_more_work_than_time():
         for connection, _ in clients:
             connection.sendall(b"\1")
         for _, replies in clients:
-            lines = last_lines(replies)
+            lines = read_lines(replies)
             assert lines in ([GOODBYE], ["ok z=1 open=1", GOODBYE]), lines
         process.wait(20)
         took = time.monotonic() - stopped_at
@@ -76,16 +65,16 @@ def shutdown_with_more_work_than_time():
 
 def shutdown_during_the_largest_map():
     # The map takes seconds. First it's drawn beside another client, and then with no time left.
-    begin = b"scan width=4096 height=4096 bone=1..1 format=u8 max_air=none map=1 margin=100\n"
-    begin += raw_slice(b"\1" * (4096 * 4096))
+    start = b"scan width=4096 height=4096 bone=1..1 format=u8 max_air=none map=1 margin=100\n"
+    start += raw_slice(b"\1" * (4096 * 4096))
     with server_on_one_core(memory="16G") as process, connect() as connection, connect("127.0.0.2") as neighbor:
         replies, neighbor_replies = connection.makefile(), neighbor.makefile()
         neighbor.sendall(b"scan width=1 height=1 bone=1..1\n")
         assert neighbor_replies.readline() == "ready\n"
 
         def count_map_lines():
-            connection.sendall(begin + b"end\n")
-            return sum(line.startswith("map ") for line in takewhile(lambda line: line[:4] != "done", replies))
+            connection.sendall(start + b"end\n")
+            return sum(line.startswith("map ") for line in read_lines(replies, until="done "))
 
         with ThreadPoolExecutor(1) as pool:
             line_count = pool.submit(count_map_lines)
@@ -98,14 +87,14 @@ def shutdown_during_the_largest_map():
                 time.sleep(0.01)
         assert line_count.result() == 4096
 
-        connection.sendall(begin)
+        connection.sendall(start)
         assert [replies.readline(), replies.readline()] == ["ready\n", "ok z=0 open=1\n"]
         connection.sendall(raw_slice(b"\0" * (4096 * 4096))[:-1])
         process.terminate()
         stopped_at = time.monotonic()
         time.sleep(GRACE - 0.4)
         connection.sendall(b"\0end\n")
-        lines = last_lines(replies)
+        lines = read_lines(replies)
         assert lines[-1] == GOODBYE and not any(line.startswith("done ") for line in lines), lines[-1]
         process.wait(20)
         took = time.monotonic() - stopped_at
@@ -127,7 +116,7 @@ def shutdown_wherever_a_client_waits():
             assert clients[-1].readline() == "ready\n"
         process.terminate()
         for request, replies in zip(requests, clients):
-            lines = last_lines(replies)
+            lines = read_lines(replies)
             assert lines[-1:] == [GOODBYE], (request, lines)
             assert any(line.startswith("piece ") for line in lines) == request.startswith(whole), (request, lines)
         process.wait(20)

@@ -32,7 +32,7 @@ class Block:
     def settings(self):
         return (
             f"width={self.width} height={self.height} bone={self.low}..{self.high} "
-            f"max_air={self.air} min_volume={self.min_volume} format={self.format}"
+            f"max_air={self.air} min_volume={self.min_volume}"
         ) + (f" map={self.side} margin={self.margin}" if self.side else "")
 
     def encoded(self, densities):
@@ -127,7 +127,7 @@ def describe(cells, surface):
 
 
 def check(block, slices, lines):
-    replies = [line.split(" open=")[0] for line in scan(block.settings(), slices)]
+    replies = [line.split(" open=")[0] for line in scan(block.settings(), slices, block.format)]
     for reply, expected in zip(replies, lines):
         assert reply == expected, (block.settings(), reply, expected)
     assert len(replies) == len(lines), (block.settings(), replies[-1:])
