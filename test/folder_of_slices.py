@@ -6,9 +6,8 @@ import subprocess
 import tempfile
 from pathlib import Path
 
-from harness import PORT, server
+from harness import PORT, README, server
 
-README = (Path(__file__).parent.parent / "README.md").read_text()
 RECIPE = re.search(r"To stream a folder.*?\n\n(.*?)\n\n", README, re.DOTALL)[1]
 ROCK, BONE = 10_000, 40_000
 

@@ -5,8 +5,10 @@ import socket
 import subprocess
 import threading
 import time
+from pathlib import Path
 
 PORT = int(os.environ["PORT"])
+README = (Path(__file__).parent.parent / "README.md").read_text()
 
 
 @contextlib.contextmanager
