@@ -5,6 +5,7 @@
 part regions_spec, proofs/regions
 
 import graph { UnionFind }
+import hint
 import ./grid { Grid, are_neighbors }
 import ./measurements { Measurements, is_made_of, total_volume }
 import ./surface { Surface }
@@ -82,6 +83,7 @@ fn group_touching(is_bone: [Bool], width: grid.Side, above: [Label?]) -> UnionFi
   proved require above.size == is_bone.size
   claim if succeeds { groups_touching(result, is_bone.size, is_bone, width, above) }
 
+  hint.no_inline()  // This is the hottest loop, and it takes fewer instructions by itself.
   proof grid.earlier_neighbors(width)
   var groups = UnionFind.new()
   for cell in 0..is_bone.size {
