@@ -5,7 +5,6 @@
 part regions_spec, proofs/regions
 
 import graph { UnionFind }
-import hint
 import ./grid { Grid, are_neighbors }
 import ./measurements { Measurements, is_made_of, total_volume }
 import ./surface { Surface }
@@ -35,7 +34,9 @@ pub fn Regions.new(grid: Grid) -> Regions {
 
 // Adds the next slice, and returns the regions that it doesn't continue. A failure leaves the
 // regions half changed, and of no more use.
-pub fn Regions.add_slice(edit self, slice: Slice) -> List<Region> fails Canceled {
+//
+// It has the server's hottest loops, which take fewer instructions when it's inline.
+pub inline fn Regions.add_slice(edit self, slice: Slice) -> List<Region> fails Canceled {
   require slice.is_bone.size == @grid.cell_count()
 
   // Each bone cell is added to one region, and no region is lost or counted twice.
@@ -83,7 +84,6 @@ fn group_touching(is_bone: [Bool], width: grid.Side, above: [Label?]) -> UnionFi
   proved require above.size == is_bone.size
   claim if succeeds { groups_touching(result, is_bone.size, is_bone, width, above) }
 
-  hint.no_inline()  // This is the hottest loop, and it takes fewer instructions by itself.
   proof grid.earlier_neighbors(width)
   var groups = UnionFind.new()
   for cell in 0..is_bone.size {
